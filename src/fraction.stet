@@ -1,0 +1,73 @@
+// Exact fractions of any size. They're only rounded to be shown.
+import big { Integer }
+
+// It isn't kept in lowest terms, so compare two with `compare` and not with `==`.
+pub data Fraction { numerator: Integer, denominator: Integer } where denominator.sign() > 0
+
+pub fn Fraction.of(numerator: Int, denominator: Int) -> Fraction {
+  require denominator > 0
+
+  Fraction { numerator: Integer.from_int(numerator), denominator: Integer.from_int(denominator) }
+}
+
+pub fn Fraction.add(self, other: Fraction) -> Fraction {
+  Fraction {
+    numerator: @numerator.mul(other.denominator).add(other.numerator.mul(@denominator)),
+    denominator: @denominator.mul(other.denominator),
+  }
+}
+
+pub fn Fraction.sub(self, other: Fraction) -> Fraction { @add(other.times(-1)) }
+
+pub fn Fraction.times(self, factor: Int) -> Fraction {
+  Fraction { numerator: @numerator.mul_int(factor), denominator: @denominator }
+}
+
+// Returns -1, 0 or 1, as this is less than, equal to or greater than `other`.
+pub fn Fraction.compare(self, other: Fraction) -> Int {
+  @numerator.mul(other.denominator).compare(other.numerator.mul(@denominator))
+}
+
+// Writes it in lowest terms, as in "5/6", or "2" if it's whole.
+pub fn Fraction.exact(self) -> Text {
+  common = @numerator.magnitude.gcd(@denominator.magnitude).to_integer()
+  numerator = divide_exactly(@numerator, common)
+  denominator = divide_exactly(@denominator, common)
+  if denominator.to_int() == 1 { "{numerator}" } else { "{numerator}/{denominator}" }
+}
+
+// Writes it to four places. A small amount is "<0.0001", so that only zero looks like zero.
+pub fn Fraction.decimal(self) -> Text {
+  require @numerator.sign() >= 0
+
+  rounded = @ten_thousandths()
+  if rounded.is_zero() and not @numerator.is_zero() { "<0.0001" } else { with_point(rounded, 4) }
+}
+
+// Writes a chance as a percentage. One that's only close to 0 or 1 doesn't look certain.
+pub fn Fraction.percent(self) -> Text {
+  require @numerator.sign() >= 0
+
+  rounded = @ten_thousandths()
+  if rounded.is_zero() and not @numerator.is_zero() { return "<0.01%" }
+  if rounded.to_int() == 10_000 and @numerator.compare(@denominator) < 0 { return ">99.99%" }
+  "{with_point(rounded, 2)}%"
+}
+
+fn Fraction.ten_thousandths(self) -> Integer {
+  @numerator.mul_int(10_000).div_rounded(@denominator, :half_up)
+    else panic("a denominator is above zero")
+}
+
+fn with_point(digits: Integer, places: Size) -> Text {
+  padded = "{digits}".pad_start(places + 1, '0')
+  point = padded.size - places
+  "{padded[..point]}.{padded[point..]}"
+}
+
+// For a division that's known to leave no remainder.
+pub fn divide_exactly(dividend: Integer, divisor: Integer) -> Integer {
+  division = dividend.div_rem_floor(divisor) else panic("the divisor isn't zero")
+  if not division.remainder.is_zero() { panic("the division leaves no remainder") }
+  division.quotient
+}

@@ -1,0 +1,36 @@
+type Denominator = u16 where it > 0
+
+test "a fraction is written in lowest terms" {
+  expect Fraction.of(10, 12).exact() == "5/6"
+  expect Fraction.of(12, 6).exact() == "2"
+  expect Fraction.of(0, 7).exact() == "0"
+  expect Fraction.of(-2, 4).exact() == "-1/2"
+}
+
+test "a decimal is rounded to the nearest, with a half going up" {
+  expect Fraction.of(2, 3).decimal() == "0.6667"
+  expect Fraction.of(61, 3).decimal() == "20.3333"
+  expect Fraction.of(1, 20_000).decimal() == "0.0001"
+  expect Fraction.of(1, 32).percent() == "3.13%"
+}
+
+test "only zero looks like zero, and only a certainty looks certain" {
+  expect Fraction.of(0, 5).decimal() == "0.0000"
+  expect Fraction.of(1, 20_001).decimal() == "<0.0001"
+  expect Fraction.of(0, 5).percent() == "0.00%"
+  expect Fraction.of(1, 20_001).percent() == "<0.01%"
+  expect Fraction.of(9999, 10_000).percent() == "99.99%"
+  expect Fraction.of(19_999, 20_000).percent() == ">99.99%"
+  expect Fraction.of(5, 5).percent() == "100.00%"
+}
+
+test "arithmetic agrees with whole numbers" (a: i16, b: Denominator, c: i16, d: Denominator) {
+  left = Fraction.of(a, b)
+  right = Fraction.of(c, d)
+  ad = Int(a) * d
+  cb = Int(c) * b
+  expect left.add(right).exact() == Fraction.of(ad + cb, Int(b) * d).exact()
+  expect left.sub(right).exact() == Fraction.of(ad - cb, Int(b) * d).exact()
+  expect left.times(c).exact() == Fraction.of(Int(a) * c, b).exact()
+  expect left.compare(right) == (ad - cb).sign()
+}
