@@ -1,0 +1,15 @@
+// Beliefs for the tests of several modules.
+import ./belief { Belief, Beliefs }
+
+// The range is narrow, so that styles often tie and slow models stay quick.
+pub type SmallCount = Int where 1 <= it <= 5
+pub data SmallBeliefs { counts: List<(SmallCount, SmallCount)> } where 2 <= counts.size <= 3
+
+pub fn SmallBeliefs.beliefs(self) -> Beliefs {
+  @counts.map(((successes, failures)) => Belief { successes, failures })
+}
+
+// Each pair is a style's successes and failures, including the imagined ones.
+pub fn beliefs_of(counts: [(Int, Int)]) -> Beliefs {
+  counts.map(((successes, failures)) => Belief { successes, failures })
+}
