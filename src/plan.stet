@@ -7,7 +7,7 @@
 import big { Integer }
 import ./belief { Belief, Beliefs }
 import ./fraction { Fraction }
-import ./tally { Slots, Style, Tally, all_tallies }
+import ./tally { Slots, StyleIndex, Tally, all_tallies }
 
 // The worth of each tally that has a certain number of posts.
 type Layer = Map<Tally, Integer>
@@ -53,7 +53,7 @@ fn layer_before(next: Layer, style_count: Int, posts: Size) -> Layer {
   layer
 }
 
-fn worth_of_running(next: Layer, tally: Tally, style: Style) -> Integer {
+fn worth_of_running(next: Layer, tally: Tally, style: StyleIndex) -> Integer {
   success = next.get(tally.after_success(style)) else panic("a layer has every tally")
   failure = next.get(tally.after_failure(style)) else panic("a layer has every tally")
   success.add(failure)

@@ -5,19 +5,19 @@ pub const max_slots = 30
 pub type Slots = Int where 1 <= it <= max_slots
 
 // A style's position in the order that they were entered.
-pub type Style = Int where 0 <= it < 3
+pub type StyleIndex = Int where 0 <= it < 3
 
 // How many of the coming posts succeed and fail, for each style. With two styles, the third stays
 // at zero.
 pub data Tally { successes: [u8; 3] = [0; 3], failures: [u8; 3] = [0; 3] }
 
-pub fn Tally.after_success(self, style: Style) -> Tally {
+pub fn Tally.after_success(self, style: StyleIndex) -> Tally {
   var next = self
   next.successes[style] += 1
   next
 }
 
-pub fn Tally.after_failure(self, style: Style) -> Tally {
+pub fn Tally.after_failure(self, style: StyleIndex) -> Tally {
   var next = self
   next.failures[style] += 1
   next
@@ -33,7 +33,7 @@ pub fn all_tallies(style_count: Int, posts: Size) -> List<Tally> {
 }
 
 // Adds each way to share the posts among `style` and those before it.
-fn share_out(edit tallies: List<Tally>, start: Tally, style: Style, posts: Size) {
+fn share_out(edit tallies: List<Tally>, start: Tally, style: StyleIndex, posts: Size) {
   var tally = start
   fewest = if style == 0 { posts } else { 0 }
   for used in fewest..=posts {

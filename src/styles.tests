@@ -1,0 +1,33 @@
+const two: List<Entry> = [("photo", 3, 1), ("Video", 0, 2)]
+
+test "a belief is added to the record of the style that it names" {
+  styles = combine(two, [("video", 2, 8)])
+  expect styles.map(style => style.name) == ["photo", "Video"]
+  expect styles[0].belief() == Belief { successes: 4, failures: 2 }
+  expect styles[1].belief() == Belief { successes: 2, failures: 10 }
+}
+
+test "the largest counts fit in a belief" {
+  most = u32.max_value()
+  styles = combine([("a", most, most), ("b", 0, 0)], [("a", most, most)])
+  expect styles[0].belief().posts() == 4 * Int(most)
+}
+
+test "there are two or three styles" {
+  expect combine([], []) fails :wrong_style_count
+  expect combine(two[..1], []) fails :wrong_style_count
+  expect combine(two + [("poll", 0, 0)], []).size == 3
+  expect combine(two + [("poll", 0, 0), ("quote", 0, 0)], []) fails :wrong_style_count
+}
+
+test "names can be told apart in the report" {
+  expect combine(two + [("Photo", 0, 0)], []) fails :repeated_style("Photo")
+  expect combine(two + [(each("", " ", "a\nb", "\u{1b}[2J"), 0, 0)], []) fails :unprintable_name
+}
+
+test "no belief is dropped or adjusted in silence" {
+  expect combine(two, [("vidoe", 1, 1)]) fails :unknown_style("vidoe")
+  expect combine(two, [("photo", 1, 1), ("photo", 2, 2)]) fails :repeated_belief("photo")
+  expect combine(two, [("photo", 0, 1)]) fails :empty_belief("photo")
+  expect combine(two, [("photo", 1, 0)]) fails :empty_belief("photo")
+}
