@@ -1,0 +1,25 @@
+#!/bin/sh
+# Runs the built program, $PROGRAM, at its full size. The expected successes here were worked out
+# separately, by the textbook recursion on Python's fractions.
+set -eu
+
+expect_line() {
+  grep -qxF -- "$1" out || { echo "expected the line '$1', but got: $(cat out)"; exit 1; }
+}
+
+# With thirty slots, an untried style beats the one that's likeliest to be best.
+"$PROGRAM" --slots 30 --style photo 3 1 --style video 1 2 --style poll 0 0 > out
+expect_line 'Run next: poll'
+expect_line '  chance that photo is best: 37/63'
+expect_line '  expected successes: 12128710663739084716019/571302017384511853440'
+
+"$PROGRAM" --slots 30 --style a 0 0 --style b 0 0 > out
+expect_line 'Run next: a (exactly tied with b)'
+expect_line '  expected successes: 14040360672696643/742096122768000'
+
+# Long records: thirty more posts can't close this gap, so the best plan is to stick with b.
+"$PROGRAM" --slots 30 --style a 99 899 --style b 499 499 --style c 299 699 > out
+expect_line 'Run next: b'
+expect_line '  expected successes: 15'
+expect_line '  gain over taking turns: 6'
+expect_line 'b            499       499     1:1      >99.99%           15.0000'
