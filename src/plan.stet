@@ -6,6 +6,7 @@
 // worth is just the sum of the worths of its two results, and nothing is divided or rounded.
 import big { Integer }
 import ./belief { Belief, Beliefs }
+import ./expectation { best_worth, certainty, posts_in, rising, style_weight, worth_if_next }
 import ./fraction { Fraction }
 import ./tally { Slots, StyleIndex, Tally, all_tallies }
 
@@ -14,9 +15,19 @@ type Layer = Map<Tally, Integer>
 
 // For each style, the successes to expect if it runs next and every later choice is the best one.
 pub fn values_if_next(beliefs: Beliefs, slots: Slots) -> List<Fraction> {
+  claim result.size == beliefs.size
+  claim every style, value in result {
+    value.numerator.value() == worth_if_next(beliefs, slots, Tally {}, style)
+      and value.denominator.value() == certainty(beliefs, slots)
+  }
+
   weights = Weights(beliefs, slots)
-  var layer = last_layer(weights, beliefs.size, slots)
-  for posts in reverse 1..slots { layer = layer_before(layer, beliefs.size, posts) }
+  var layer = last_layer(beliefs, slots, weights)
+  for posts in reverse 1..slots {
+    invariant is_right(layer, beliefs, slots)
+
+    layer = layer_before(beliefs, slots, layer, posts)
+  }
 
   var values = List<Fraction>()
   for style in 0..beliefs.size {
@@ -29,28 +40,42 @@ pub fn values_if_next(beliefs: Beliefs, slots: Slots) -> List<Fraction> {
   values
 }
 
-fn last_layer(weights: Weights, style_count: Int, slots: Slots) -> Layer {
+spec fn is_right(layer: Layer, beliefs: [Belief], slots: Slots) -> Bool {
+  every tally, worth in layer { worth.value() == best_worth(beliefs, slots, tally) }
+}
+
+fn last_layer(beliefs: Beliefs, slots: Slots, weights: Weights) -> Layer {
+  proved require weights.are_for(beliefs, slots)
+  claim is_right(result, beliefs, slots)
+
   var layer = Layer()
-  for tally in all_tallies(style_count, slots) {
+  for tally in all_tallies(beliefs.size, slots) {
     layer[tally] = weights.of(tally).mul_int(tally.total_successes())
   }
 
   layer
 }
 
-fn layer_before(next: Layer, style_count: Int, posts: Size) -> Layer {
-  var layer = Layer()
-  for tally in all_tallies(style_count, posts) {
-    var best = worth_of_running(next, tally, 0)
-    for style in 1..style_count {
-      worth = worth_of_running(next, tally, style)
-      if worth.compare(best) > 0 { best = worth }
-    }
+fn layer_before(beliefs: Beliefs, slots: Slots, next: Layer, posts: Size) -> Layer {
+  require posts < slots
+  proved require is_right(next, beliefs, slots)
+  claim is_right(result, beliefs, slots)
 
-    layer[tally] = best
+  var layer = Layer()
+  for tally in all_tallies(beliefs.size, posts) {
+    of_two = larger(worth_of_running(next, tally, 0), worth_of_running(next, tally, 1))
+    layer[tally] = if beliefs.size < 3 {
+      of_two
+    } else {
+      larger(of_two, worth_of_running(next, tally, 2))
+    }
   }
 
   layer
+}
+
+fn larger(take a: Integer, take b: Integer) -> Integer {
+  if a.compare(b) >= 0 { a } else { b }
 }
 
 fn worth_of_running(next: Layer, tally: Tally, style: StyleIndex) -> Integer {
@@ -62,7 +87,19 @@ fn worth_of_running(next: Layer, tally: Tally, style: StyleIndex) -> Integer {
 // A tally's weight has a factor for each style, which is `factors[style][successes][failures]`.
 type Weights { factors: List<List<List<Integer>>> }
 
+spec fn Weights.are_for(self, beliefs: [Belief], slots: Slots) -> Bool {
+  @factors.size == beliefs.size and every style, rows in @factors {
+    every successes, row in rows {
+      every failures, factor in row {
+        factor.value() == style_weight(beliefs[style], slots, successes, failures)
+      }
+    }
+  }
+}
+
 fn Weights.new(beliefs: Beliefs, slots: Slots) -> Weights {
+  claim result.are_for(beliefs, slots)
+
   Weights {
     factors: beliefs.map(belief => List.filled_by(slots + 1, successes => {
       List.filled_by(slots - successes + 1, failures => factor(belief, slots, successes, failures))
@@ -71,16 +108,18 @@ fn Weights.new(beliefs: Beliefs, slots: Slots) -> Weights {
 }
 
 fn Weights.of(self, tally: Tally) -> Integer {
-  var weight = Integer.from_int(1)
-  for style, factors in @factors {
-    weight = weight.mul(factors[tally.successes[style]][tally.failures[style]])
-  }
+  of_two = @factor(tally, 0).mul(@factor(tally, 1))
+  if @factors.size < 3 { of_two } else { of_two.mul(@factor(tally, 2)) }
+}
 
-  weight
+fn Weights.factor(self, tally: Tally, style: StyleIndex) -> read Integer {
+  @factors[style][tally.successes[style]][tally.failures[style]]
 }
 
 // The last part makes up the denominator for the slots that this style didn't use.
 fn factor(belief: Belief, slots: Slots, successes: Int, failures: Int) -> Integer {
+  claim result.value() == style_weight(belief, slots, successes, failures)
+
   used = successes + failures
   rising_product(belief.successes, successes)
     .mul(rising_product(belief.failures, failures))
@@ -89,6 +128,8 @@ fn factor(belief: Belief, slots: Slots, successes: Int, failures: Int) -> Intege
 
 // The product of `count` consecutive numbers, from `first` up.
 fn rising_product(first: Int, count: Size) -> Integer {
+  claim result.value() == rising(first, count)
+
   var product = Integer.from_int(1)
   for step in 0..count { product = product.mul_int(first + step) }
   product

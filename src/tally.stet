@@ -1,4 +1,5 @@
 // The results that the remaining posts might have.
+import ./expectation { posts_in }
 
 pub const max_slots = 30
 
@@ -12,12 +13,18 @@ pub type StyleIndex = Int where 0 <= it < 3
 pub data Tally { successes: [u8; 3] = [0; 3], failures: [u8; 3] = [0; 3] }
 
 pub fn Tally.after_success(self, style: StyleIndex) -> Tally {
+  claim result.successes[..] == @successes.with_item_at(style, @successes[style] + 1)
+  claim result.failures == @failures
+
   var next = self
   next.successes[style] += 1
   next
 }
 
 pub fn Tally.after_failure(self, style: StyleIndex) -> Tally {
+  claim result.failures[..] == @failures.with_item_at(style, @failures[style] + 1)
+  claim result.successes == @successes
+
   var next = self
   next.failures[style] += 1
   next
@@ -26,25 +33,32 @@ pub fn Tally.after_failure(self, style: StyleIndex) -> Tally {
 pub fn Tally.total_successes(self) -> Int { Int(@successes[0]) + @successes[1] + @successes[2] }
 
 // Every tally that this many posts can lead to, once each.
-pub fn all_tallies(style_count: Int, posts: Size) -> List<Tally> {
-  var tallies = List<Tally>()
-  share_out(edit tallies, Tally {}, style_count - 1, posts)
-  tallies
-}
+pub fn all_tallies(style_count: Size, posts: Size) -> List<Tally> {
+  claim every tally in result { posts_in(tally) == posts }
+  claim every tally in result {
+    every style in style_count..3 { is_unused(tally, style) }
+  }
 
-// Adds each way to share the posts among `style` and those before it.
-fn share_out(edit tallies: List<Tally>, start: Tally, style: StyleIndex, posts: Size) {
-  var tally = start
-  fewest = if style == 0 { posts } else { 0 }
-  for used in fewest..=posts {
-    for successes in 0..=used {
-      tally.successes[style] = u8(successes)
-      tally.failures[style] = u8(used - successes)
-      if style == 0 {
+  if style_count == 0 {
+    return if posts == 0 { [Tally {}] } else { [] }
+  }
+
+  last = style_count - 1
+  var tallies = List<Tally>()
+  for used in 0..=posts {
+    for others in all_tallies(last, posts - used) {
+      for successes in 0..=used {
+        var tally = others
+        tally.successes[last] = u8(successes)
+        tally.failures[last] = u8(used - successes)
         tallies.push(tally)
-      } else {
-        share_out(edit tallies, tally, style - 1, posts - used)
       }
     }
   }
+
+  tallies
+}
+
+pub spec fn is_unused(tally: Tally, style: StyleIndex) -> Bool {
+  tally.successes[style] == 0 and tally.failures[style] == 0
 }
