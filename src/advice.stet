@@ -1,31 +1,61 @@
 // Picks the next post, and sets it beside the two simple ways to fill the slots.
+
 import ./belief { Beliefs }
+import ./expectation { best_worth, certainty, weight, weights_follow_beliefs, worth_if_next }
 import ./fraction { Fraction }
+import ./guarantees { no_schedule_is_better, schedule_worth, sticking_is_no_better, sum_of_worths }
 import ./plan
-import ./tally { Slots }
+import ./tally { Slots, StyleIndex, Tally }
 
 // Each fraction is a number of successes to expect from the remaining slots, and each list of them
 // has one for each style.
 pub data Advice {
-  next: Size,  // the first style whose value is highest
+  next: StyleIndex,  // the first style whose value is highest
   values_if_next: List<Fraction>,
   sticking: List<Fraction>,
   taking_turns: Fraction,
 }
 
 pub fn advise(beliefs: Beliefs, slots: Slots) -> Advice {
+  spec whole = certainty(beliefs, slots)
+  claim result.values_if_next.size == result.sticking.size == beliefs.size
+  claim result.next < beliefs.size
+
+  // The next post starts a best plan, and `no_strategy_is_better` says that nothing beats one.
+  claim worth_if_next(beliefs, slots, Tally {}, result.next) == best_worth(beliefs, slots, Tally {})
+  claim result.expected().equals(best_worth(beliefs, slots, Tally {}), whole)
+
+  // The simple ways are valued fairly, and the advice is never below them.
+  claim result.taking_turns.equals(
+    schedule_worth(beliefs, slots, Tally {}, turns(beliefs.size, slots)),
+    whole,
+  )
+  claim every style, value in result.sticking {
+    value.equals(
+      slots * beliefs[style].successes,
+      beliefs[style].successes + beliefs[style].failures,
+    )
+  }
+
+  claim result.expected().is_at_least(result.taking_turns)
+  claim every value in result.sticking { result.expected().is_at_least(value) }
+
   values_if_next = plan.values_if_next(beliefs, slots)
   Advice {
     next: first_highest(values_if_next),
     values_if_next,
-    sticking: beliefs.map(belief => belief.success_rate().times(slots)),
-    taking_turns: value_of_taking_turns(beliefs, slots),
+    sticking: values_of_sticking(beliefs, slots),
+    taking_turns: value_of_schedule(beliefs, slots, turns(beliefs.size, slots)),
   }
 }
 
 pub fn Advice.expected(self) -> Fraction { @values_if_next[@next] }
 
-pub fn Advice.gain_over_taking_turns(self) -> Fraction { @expected().sub(@taking_turns) }
+pub fn Advice.gain_over_taking_turns(self) -> Fraction {
+  claim (result.numerator.value() >= 0) == @expected().is_at_least(@taking_turns)
+
+  @expected().sub(@taking_turns)
+}
 
 // Whether running this style next is exactly as good as the advice.
 pub fn Advice.is_best(self, style: Size) -> Bool {
@@ -34,6 +64,12 @@ pub fn Advice.is_best(self, style: Size) -> Bool {
 
 fn first_highest(values: [Fraction]) -> Size {
   require values.size > 0
+  proved require every value in values {
+    value.denominator.value() == values[0].denominator.value()
+  }
+
+  claim result < values.size
+  claim every value in values { values[result].numerator.value() >= value.numerator.value() }
 
   var highest: Size = 0
   for at, value in values {
@@ -43,11 +79,59 @@ fn first_highest(values: [Fraction]) -> Size {
   highest
 }
 
+fn turns(style_count: Size, slots: Slots) -> List<StyleIndex> {
+  require 1 <= style_count <= 3
+  claim result.size == slots and every slot, style in result { style == slot % style_count }
+
+  var schedule = List<StyleIndex>()
+  for slot in 0..slots { schedule.push(slot % style_count) }
+  schedule
+}
+
+spec fn is_at_most_best(value: Fraction, beliefs: Beliefs, slots: Slots) -> Bool {
+  value.numerator.value() * certainty(beliefs, slots)
+    <= best_worth(beliefs, slots, Tally {}) * value.denominator.value()
+}
+
+fn values_of_sticking(beliefs: Beliefs, slots: Slots) -> List<Fraction> {
+  claim result.size == beliefs.size
+  claim every style, value in result {
+    value.equals(
+      slots * beliefs[style].successes,
+      beliefs[style].successes + beliefs[style].failures,
+    )
+  }
+
+  claim every value in result { is_at_most_best(value, beliefs, slots) }
+
+  var values = List<Fraction>()
+  for style, belief in beliefs {
+    value = belief.success_rate().times(slots)
+    prove is_at_most_best(value, beliefs, slots) by { sticking_is_no_better(beliefs, slots, style) }
+    values.push(value)
+  }
+
+  values
+}
+
 // A plan that ignores results expects each post to succeed at today's rate for its style.
-fn value_of_taking_turns(beliefs: Beliefs, slots: Slots) -> Fraction {
+fn value_of_schedule(beliefs: Beliefs, slots: Slots, schedule: [StyleIndex]) -> Fraction {
+  require schedule.size == slots, every style in schedule { style < beliefs.size }
+  spec whole = certainty(beliefs, slots)
+  claim result.equals(schedule_worth(beliefs, slots, Tally {}, schedule), whole)
+  claim is_at_most_best(result, beliefs, slots)
+
+  proof no_schedule_is_better(beliefs, slots, Tally {}, schedule)
   var total = Fraction.of(0, 1)
-  for slot in 0..slots {
-    total = total.add(beliefs[slot % beliefs.size].success_rate())
+  for slot, style in schedule {
+    invariant total.equals(schedule_worth(beliefs, slots, Tally {}, schedule[..slot]), whole)
+
+    rate = beliefs[style].success_rate()
+    spec so_far = schedule_worth(beliefs, slots, Tally {}, schedule[..slot])
+    spec added = weight(beliefs, slots, Tally {}.after_success(style))
+    proof weights_follow_beliefs(beliefs, slots, Tally {}, style)
+    proof sum_of_worths(total, rate, so_far, added, whole)
+    total = total.add(rate)
   }
 
   total

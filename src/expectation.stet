@@ -29,7 +29,11 @@ pub spec fn weight(beliefs: [Belief], slots: Slots, tally: Tally) -> Int {
     * weight_factor(beliefs, slots, tally, 2)
 }
 
-pub spec fn certainty(beliefs: [Belief], slots: Slots) -> Int { weight(beliefs, slots, Tally {}) }
+pub spec fn certainty(beliefs: [Belief], slots: Slots) -> Int {
+  claim result >= 1
+
+  weight(beliefs, slots, Tally {})
+}
 
 pub spec fn successes_in(tally: Tally) -> Int {
   tally.successes[0] + tally.successes[1] + tally.successes[2]

@@ -4,6 +4,14 @@ import big { Integer }
 // It isn't kept in lowest terms, so compare two with `compare` and not with `==`.
 pub data Fraction { numerator: Integer, denominator: Integer } where denominator.sign() > 0
 
+pub spec fn Fraction.equals(self, numerator: Int, denominator: Int) -> Bool {
+  @numerator.value() * denominator == numerator * @denominator.value()
+}
+
+pub spec fn Fraction.is_at_least(self, other: Fraction) -> Bool {
+  @numerator.value() * other.denominator.value() >= other.numerator.value() * @denominator.value()
+}
+
 pub fn Fraction.of(numerator: Int, denominator: Int) -> Fraction {
   require denominator > 0
 

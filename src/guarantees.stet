@@ -1,0 +1,139 @@
+// Why the best plan keeps the promises that advice.stet claims. These are only proofs.
+import ./belief { Belief }
+import ./expectation {
+  best_worth, certainty, posts_in, successes_in, weight, weights_follow_beliefs, worth_if_next,
+}
+import ./fraction { Fraction }
+import ./tally { Slots, StyleIndex, Tally }
+
+// Any way of choosing posts: each choice may depend on all the results before it.
+pub spec type Strategy = stop | run(StyleIndex, if_success: Strategy, if_failure: Strategy)
+
+// This is none unless the strategy fills exactly the remaining slots, with styles that exist.
+pub spec fn strategy_worth(
+  beliefs: [Belief],
+  slots: Slots,
+  tally: Tally,
+  strategy: Strategy,
+) -> Int? {
+  :run(style, if_success, if_failure) = strategy else {
+    return if posts_in(tally) == slots {
+      weight(beliefs, slots, tally) * successes_in(tally)
+    } else {
+      none
+    }
+  }
+
+  if style >= beliefs.size or posts_in(tally) >= slots { return none }
+  won = try strategy_worth(beliefs, slots, tally.after_success(style), if_success)
+  lost = try strategy_worth(beliefs, slots, tally.after_failure(style), if_failure)
+  won + lost
+}
+
+pub proof fn no_strategy_is_better(
+  beliefs: [Belief],
+  slots: Slots,
+  tally: Tally,
+  strategy: Strategy,
+) {
+  claim if strategy_worth(beliefs, slots, tally, strategy) is some(worth) {
+    worth <= best_worth(beliefs, slots, tally)
+  }
+
+  if strategy is :run(style, if_success, if_failure) and posts_in(tally) < slots {
+    no_strategy_is_better(beliefs, slots, tally.after_success(style), if_success)
+    no_strategy_is_better(beliefs, slots, tally.after_failure(style), if_failure)
+  }
+}
+
+// What some posts that are fixed in advance add, if each succeeds at its style's rate at this
+// tally.
+pub spec fn schedule_worth(
+  beliefs: [Belief],
+  slots: Slots,
+  tally: Tally,
+  schedule: [StyleIndex],
+) -> Int {
+  style = schedule.last() else return 0
+  if posts_in(tally) >= slots { return 0 }
+  schedule_worth(beliefs, slots, tally, schedule[..schedule.size - 1])
+    + weight(beliefs, slots, tally.after_success(style))
+}
+
+pub proof fn no_schedule_is_better(
+  beliefs: [Belief],
+  slots: Slots,
+  tally: Tally,
+  schedule: [StyleIndex],
+) {
+  require schedule.size == slots - posts_in(tally)
+  require every style in schedule { style < beliefs.size }
+  claim weight(beliefs, slots, tally) * successes_in(tally)
+      + schedule_worth(beliefs, slots, tally, schedule)
+    <= best_worth(beliefs, slots, tally)
+
+  if schedule.last() is some(style) {
+    rest = schedule[..schedule.size - 1]
+    weights_follow_beliefs(beliefs, slots, tally, style)
+    if rest.size > 0 { rates_hold_on_average(beliefs, slots, tally, style, rest) }
+    no_schedule_is_better(beliefs, slots, tally.after_success(style), rest)
+    no_schedule_is_better(beliefs, slots, tally.after_failure(style), rest)
+  }
+}
+
+// One post's result moves a rate up or down, but leaves it the same on average.
+proof fn rates_hold_on_average(
+  beliefs: [Belief],
+  slots: Slots,
+  tally: Tally,
+  style: StyleIndex,
+  schedule: [StyleIndex],
+) {
+  require style < beliefs.size, posts_in(tally) + 2 <= slots
+  claim schedule_worth(beliefs, slots, tally, schedule)
+    == schedule_worth(beliefs, slots, tally.after_success(style), schedule)
+      + schedule_worth(beliefs, slots, tally.after_failure(style), schedule)
+
+  if schedule.last() is some(later) {
+    rates_hold_on_average(beliefs, slots, tally, style, schedule[..schedule.size - 1])
+    weights_follow_beliefs(beliefs, slots, tally.after_success(later), style)
+    prove tally.after_success(later).after_success(style)
+      == tally.after_success(style).after_success(later)
+    prove tally.after_success(later).after_failure(style)
+      == tally.after_failure(style).after_success(later)
+  }
+}
+
+// Sticking with a style expects its rate times the slots.
+pub proof fn sticking_is_no_better(beliefs: [Belief], slots: Slots, style: StyleIndex) {
+  require style < beliefs.size
+
+  spec belief = beliefs[style]
+  claim slots * belief.successes * certainty(beliefs, slots)
+    <= best_worth(beliefs, slots, Tally {}) * (belief.successes + belief.failures)
+
+  schedule = List<StyleIndex>.filled(slots, style)
+  no_schedule_is_better(beliefs, slots, Tally {}, schedule)
+  worth_of_one_style(beliefs, slots, style, schedule)
+  weights_follow_beliefs(beliefs, slots, Tally {}, style)
+}
+
+proof fn worth_of_one_style(
+  beliefs: [Belief],
+  slots: Slots,
+  style: StyleIndex,
+  schedule: [StyleIndex],
+) {
+  require every scheduled in schedule { scheduled == style }
+  claim schedule_worth(beliefs, slots, Tally {}, schedule)
+    == schedule.size * weight(beliefs, slots, Tally {}.after_success(style))
+
+  if schedule.size > 0 {
+    worth_of_one_style(beliefs, slots, style, schedule[..schedule.size - 1])
+  }
+}
+
+pub proof fn sum_of_worths(a: Fraction, b: Fraction, x: Int, y: Int, whole: Int) {
+  require a.equals(x, whole), b.equals(y, whole)
+  claim a.add(b).equals(x + y, whole)
+}
