@@ -5,6 +5,7 @@ import ./expectation { best_worth, certainty, weight, weights_follow_beliefs, wo
 import ./fraction { Fraction }
 import ./guarantees { no_schedule_is_better, schedule_worth, sticking_is_no_better, sum_of_worths }
 import ./plan
+import ./symmetry { twins_are_worth_the_same }
 import ./tally { Slots, StyleIndex, Tally }
 
 // Each fraction is a number of successes to expect from the remaining slots, and each list of them
@@ -39,6 +40,26 @@ pub fn advise(beliefs: Beliefs, slots: Slots) -> Advice {
 
   claim result.expected().is_at_least(result.taking_turns)
   claim every value in result.sticking { result.expected().is_at_least(value) }
+
+  // Styles with the same belief get the same values.
+  claim every a in 0..beliefs.size {
+    every b in 0..beliefs.size {
+      if beliefs[a] == beliefs[b] {
+        result.values_if_next[a].compare(result.values_if_next[b]) == 0
+          and result.sticking[a] == result.sticking[b]
+      }
+    }
+  }
+
+  prove every a in 0..beliefs.size {
+    every b in 0..beliefs.size {
+      if beliefs[a] == beliefs[b] {
+        worth_if_next(beliefs, slots, Tally {}, a) == worth_if_next(beliefs, slots, Tally {}, b)
+      }
+    }
+  } by {
+    twins_are_worth_the_same(beliefs, slots, a, b)
+  }
 
   values_if_next = plan.values_if_next(beliefs, slots)
   Advice {
@@ -102,6 +123,7 @@ fn values_of_sticking(beliefs: Beliefs, slots: Slots) -> List<Fraction> {
     )
   }
 
+  claim every style, value in result { value == beliefs[style].success_rate().times(slots) }
   claim every value in result { is_at_most_best(value, beliefs, slots) }
 
   var values = List<Fraction>()

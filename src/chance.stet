@@ -8,14 +8,27 @@ import ./belief { Belief, Beliefs }
 import ./fraction { Fraction, divide_exactly }
 
 pub fn chances_of_being_best(beliefs: Beliefs) -> List<Fraction> {
+  claim result.size == beliefs.size
+  claim twins_agree(beliefs, result)
+
   var chances = List<Fraction>()
   for style, belief in beliefs {
+    invariant chances.size == style and twins_agree(beliefs, chances)
+
     // Long records take a while, so a style's twin reuses its answer.
     twin = beliefs[..style].find(belief)
     chances.push(if twin is some(earlier) { chances[earlier] } else { chance_of(beliefs, style) })
   }
 
   chances
+}
+
+spec fn twins_agree(beliefs: [Belief], chances: [Fraction]) -> Bool {
+  every a in 0..min(beliefs.size, chances.size) {
+    every b in 0..a {
+      if beliefs[a] == beliefs[b] { chances[a] == chances[b] }
+    }
+  }
 }
 
 fn chance_of(beliefs: Beliefs, style: Size) -> Fraction {
