@@ -77,6 +77,16 @@ test "a starting belief counts as that many results" with scenarios {
   })
 }
 
+test "renaming the styles or reordering the beliefs changes no number" with scenarios {
+  with_tool(() => {
+    original = run_command("--slots 9 {rivals} --belief photo 1 4 --belief video 2 1").stdout
+    renamed = run_command(
+      "--belief album 2 1 --belief words 1 4 --slots 9 --style words 3 1 --style album 1 2"
+    ).stdout
+    expect renamed.replace("words", "photo").replace("album", "video") == original
+  })
+}
+
 test "a wrong command line exits with 2" with scenarios {
   with_tool(() => {
     expect run_command(rivals) == refusal("--slots is needed")

@@ -8,7 +8,8 @@ import ./styles { Styles }
 import ./tally { Slots }
 
 // With no slots left there's nothing to advise, but there are still the chances to report.
-pub fn report(styles: Styles, slots: Slots?, is_brief: Bool) -> Text {
+// It uses no ports, so no clock, file or random number can sway the advice.
+pub fn report(styles: Styles, slots: Slots?, is_brief: Bool) -> Text uses nothing {
   beliefs: Beliefs = styles.map(style => style.belief())
   chances = chances_of_being_best(beliefs)
   advice = slots.map(count => advise(beliefs, count))

@@ -32,7 +32,7 @@ pub fn Problem.message(self) -> Text {
 const open_mind = Belief { successes: 1, failures: 1 }
 
 // Matches each starting belief to its record by name, or fails with a Problem.
-pub fn combine(records: [Entry], beliefs: [Entry]) -> Styles {
+pub fn combine(records: [Entry], beliefs: [Entry]) -> Styles uses nothing {
   var styles = Map<Text, Style>()
   for (name, successes, failures) in records {
     if unicode.trim(name).is_empty() or name.chars.any(c => c.is_unsafe_to_print()) {
