@@ -5,6 +5,9 @@ import ./report { report }
 import ./styles { Entry }
 import ./tally { Slots, max_slots }
 
+// Up to this many earlier posts, real and imagined, an answer takes a few seconds at most.
+const quick_posts = 30_000
+
 type SlotsLeft = Int where 0 <= it <= max_slots, "has to be from 0 to 30"
 
 // Says which of two or three styles to post next, so as to expect the most successes.
@@ -26,6 +29,10 @@ fn main() -> u8 {
   options = cli.read<Options>("nextpost", reject_repeats: true) catch e { return cli.report(e) }
   entered = styles.combine(options.records, options.beliefs) catch problem {
     return cli.report(cli.invalid("nextpost", system.unquoted_line(problem.message())))
+  }
+
+  if entered.sum(style => style.belief().posts()) > quick_posts {
+    io.print_error("nextpost: exact chances for so many posts may take a long time")
   }
 
   text = report(entered, Slots.of(options.slots), options.brief)

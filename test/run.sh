@@ -23,3 +23,8 @@ expect_line 'Run next: b'
 expect_line '  expected successes: 15'
 expect_line '  gain over taking turns: 6'
 expect_line 'b            499       499     1:1      >99.99%           15.0000'
+
+# Very long records bring a warning, and still an answer.
+"$PROGRAM" --slots 30 --style a 2000 18000 --style b 2000 18000 > out 2> err
+expect_line '  chance that a is best: 1/2'
+grep -qF 'may take a long time' err
