@@ -146,6 +146,7 @@ fn value_of_schedule(beliefs: Beliefs, slots: Slots, schedule: [StyleIndex]) -> 
   proof no_schedule_is_better(beliefs, slots, Tally {}, schedule)
   var total = Fraction.of(0, 1)
   for slot, style in schedule {
+    // The total is the worth of the slots so far, with another denominator.
     invariant total.equals(schedule_worth(beliefs, slots, Tally {}, schedule[..slot]), whole)
 
     rate = beliefs[style].success_rate()

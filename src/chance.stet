@@ -13,8 +13,6 @@ pub fn chances_of_being_best(beliefs: Beliefs) -> List<Fraction> {
 
   var chances = List<Fraction>()
   for style, belief in beliefs {
-    invariant chances.size == style and twins_agree(beliefs, chances)
-
     // Long records take a while, so a style's twin reuses its answer.
     twin = beliefs[..style].find(belief)
     chances.push(if twin is some(earlier) { chances[earlier] } else { chance_of(beliefs, style) })

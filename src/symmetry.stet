@@ -54,7 +54,6 @@ proof fn mirrored_tallies_agree(
   claim best_worth(beliefs, slots, tally) == best_worth(beliefs, slots, mirror)
   decreases (slots - posts_in(tally), 1)
 
-  mirrored_totals_agree(beliefs, slots, a, b, tally, mirror)
   if posts_in(tally) < slots {
     mirrored_choices_agree(beliefs, slots, a, b, tally, mirror, 0)
     mirrored_choices_agree(beliefs, slots, a, b, tally, mirror, 1)
