@@ -16,3 +16,15 @@
 4. The advice depends only on the results, beliefs and slots that I entered.
 5. The chances of being best are exact, and add up to exactly 1.
 6. Rounding never picks the next post, and never shows a doubt as a certainty.
+
+## Other rules
+- In an exact tie, the style that was entered first runs next, and the others are named.
+- With `--slots 0` there's no advice, and the chances of being best are still printed.
+- Numbers are shown to four places and chances to two, with a half rounded up. A value that would
+  round to nothing or to a certainty is shown as `<0.0001`, `<0.01%` or `>99.99%`.
+- Names that differ only in case, or in spaces at their ends, are the same name. A name can't be blank
+  or have control characters.
+- A repeated style or belief is refused, and so is a belief for a style that wasn't entered.
+- A count is a whole number up to 4,294,967,295, which is far more than could be worked out in time.
+  Above 30,000 posts in all, real and imagined, a warning on standard error says that it may be slow.
+- It exits with 2 for a wrong command line, and with 1 if its output couldn't be written.

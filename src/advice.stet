@@ -1,5 +1,4 @@
 // Picks the next post, and sets it beside the two simple ways to fill the slots.
-
 import ./belief { Beliefs }
 import ./expectation { best_worth, certainty, weight, weights_follow_beliefs, worth_if_next }
 import ./fraction { Fraction }
