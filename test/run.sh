@@ -24,6 +24,12 @@ expect_line '  expected successes: 15'
 expect_line '  gain over taking turns: 6'
 expect_line 'b            499       499     1:1      >99.99%           15.0000'
 
+# A close race between long records. These chances were integrated separately, in Python's fractions.
+"$PROGRAM" --slots 0 --style a 300 700 --style b 320 680 --style c 155 345 > out
+expect_line 'a            300       700     1:1        9.82%'
+expect_line 'b            320       680     1:1       58.15%'
+expect_line 'c            155       345     1:1       32.03%'
+
 # Very long records bring a warning, and still an answer.
 "$PROGRAM" --slots 30 --style a 2000 18000 --style b 2000 18000 > out 2> err
 expect_line '  chance that a is best: 1/2'
