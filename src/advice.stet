@@ -2,7 +2,9 @@
 import ./belief { Beliefs }
 import ./expectation { best_worth, certainty, weight, weights_follow_beliefs, worth_if_next }
 import ./fraction { Fraction }
-import ./guarantees { no_schedule_is_better, schedule_worth, sticking_is_no_better, sum_of_worths }
+import ./guarantees {
+  difference_of_worths, no_schedule_is_better, schedule_worth, sticking_is_no_better, sum_of_worths,
+}
 import ./plan
 import ./symmetry { twins_are_worth_the_same }
 import ./tally { Slots, StyleIndex, Tally }
@@ -14,7 +16,7 @@ pub data Advice {
   values_if_next: List<Fraction>,
   sticking: List<Fraction>,
   taking_turns: Fraction,
-}
+} where next < values_if_next.size == sticking.size
 
 pub fn advise(beliefs: Beliefs, slots: Slots) -> Advice {
   spec whole = certainty(beliefs, slots)
@@ -25,11 +27,19 @@ pub fn advise(beliefs: Beliefs, slots: Slots) -> Advice {
   claim worth_if_next(beliefs, slots, Tally {}, result.next) == best_worth(beliefs, slots, Tally {})
   claim result.expected().equals(best_worth(beliefs, slots, Tally {}), whole)
 
+  // Each style is given its own value.
+  claim every style, value in result.values_if_next {
+    value.equals(worth_if_next(beliefs, slots, Tally {}, style), whole)
+  }
+
+  // An exact tie goes to the style that was entered first: any earlier one is strictly worse.
+  claim every style in 0..result.next {
+    worth_if_next(beliefs, slots, Tally {}, style) < best_worth(beliefs, slots, Tally {})
+  }
+
   // The simple ways are valued fairly, and the advice is never below them.
-  claim result.taking_turns.equals(
-    schedule_worth(beliefs, slots, Tally {}, turns(beliefs.size, slots)),
-    whole,
-  )
+  spec by_turns = schedule_worth(beliefs, slots, Tally {}, turns(beliefs.size, slots))
+  claim result.taking_turns.equals(by_turns, whole)
   claim every style, value in result.sticking {
     value.equals(
       slots * beliefs[style].successes,
@@ -39,6 +49,10 @@ pub fn advise(beliefs: Beliefs, slots: Slots) -> Advice {
 
   claim result.expected().is_at_least(result.taking_turns)
   claim every value in result.sticking { result.expected().is_at_least(value) }
+
+  // The gain is exactly what the advice expects beyond taking turns.
+  claim result.gain_over_taking_turns()
+    .equals(best_worth(beliefs, slots, Tally {}) - by_turns, whole)
 
   // Styles with the same belief get the same values.
   claim every a in 0..beliefs.size {
@@ -61,12 +75,16 @@ pub fn advise(beliefs: Beliefs, slots: Slots) -> Advice {
   }
 
   values_if_next = plan.values_if_next(beliefs, slots)
-  Advice {
+  advice = Advice {
     next: first_highest(values_if_next),
     values_if_next,
     sticking: values_of_sticking(beliefs, slots),
     taking_turns: value_of_schedule(beliefs, slots, turns(beliefs.size, slots)),
   }
+
+  spec best = best_worth(beliefs, slots, Tally {})
+  proof difference_of_worths(advice.expected(), advice.taking_turns, best, by_turns, whole)
+  advice
 }
 
 pub fn Advice.expected(self) -> Fraction { @values_if_next[@next] }
@@ -79,6 +97,9 @@ pub fn Advice.gain_over_taking_turns(self) -> Fraction {
 
 // Whether running this style next is exactly as good as the advice.
 pub fn Advice.is_best(self, style: Size) -> Bool {
+  require style < @values_if_next.size
+  claim result == @values_if_next[style].is_equal_to(@values_if_next[@next])
+
   @values_if_next[style].compare(@expected()) == 0
 }
 
@@ -90,6 +111,9 @@ fn first_highest(values: [Fraction]) -> Size {
 
   claim result < values.size
   claim every value in values { values[result].numerator.value() >= value.numerator.value() }
+  claim every at in 0..result {
+    values[result].numerator.value() > values[at].numerator.value()
+  }
 
   var highest: Size = 0
   for at, value in values {

@@ -8,6 +8,10 @@ pub spec fn Fraction.equals(self, numerator: Int, denominator: Int) -> Bool {
   @numerator.value() * denominator == numerator * @denominator.value()
 }
 
+pub spec fn Fraction.is_equal_to(self, other: Fraction) -> Bool {
+  @equals(other.numerator.value(), other.denominator.value())
+}
+
 pub spec fn Fraction.is_at_least(self, other: Fraction) -> Bool {
   @numerator.value() * other.denominator.value() >= other.numerator.value() * @denominator.value()
 }
@@ -33,6 +37,8 @@ pub fn Fraction.times(self, factor: Int) -> Fraction {
 
 // Returns -1, 0 or 1, as this is less than, equal to or greater than `other`.
 pub fn Fraction.compare(self, other: Fraction) -> Int {
+  claim (result == 0) == @is_equal_to(other) and (result >= 0) == @is_at_least(other)
+
   @numerator.mul(other.denominator).compare(other.numerator.mul(@denominator))
 }
 

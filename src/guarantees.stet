@@ -137,3 +137,8 @@ pub proof fn sum_of_worths(a: Fraction, b: Fraction, x: Int, y: Int, whole: Int)
   require a.equals(x, whole), b.equals(y, whole)
   claim a.add(b).equals(x + y, whole)
 }
+
+pub proof fn difference_of_worths(a: Fraction, b: Fraction, x: Int, y: Int, whole: Int) {
+  require a.equals(x, whole), b.equals(y, whole)
+  claim a.sub(b).equals(x - y, whole)
+}
