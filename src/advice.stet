@@ -23,6 +23,10 @@ pub fn advise(beliefs: Beliefs, slots: Slots) -> Advice {
   claim result.values_if_next.size == result.sticking.size == beliefs.size
   claim result.next < beliefs.size
 
+  // There's always an answer, given enough memory and stack.
+  claim never panics except ["deep recursion"]
+  claim terminates
+
   // The next post starts a best plan, and `no_strategy_is_better` says that nothing beats one.
   claim worth_if_next(beliefs, slots, Tally {}, result.next) == best_worth(beliefs, slots, Tally {})
   claim result.expected().equals(best_worth(beliefs, slots, Tally {}), whole)

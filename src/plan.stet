@@ -8,7 +8,7 @@ import big { Integer }
 import ./belief { Belief, Beliefs }
 import ./expectation { best_worth, certainty, posts_in, rising, style_weight, worth_if_next }
 import ./fraction { Fraction }
-import ./tally { Slots, StyleIndex, Tally, all_tallies }
+import ./tally { Slots, StyleIndex, Tally, all_tallies, is_possible }
 
 // The worth of each tally that has a certain number of posts.
 type Layer = Map<Tally, Integer>
@@ -24,17 +24,16 @@ pub fn values_if_next(beliefs: Beliefs, slots: Slots) -> List<Fraction> {
   weights = Weights(beliefs, slots)
   var layer = last_layer(beliefs, slots, weights)
   for posts in reverse 1..slots {
-    invariant is_right(layer, beliefs, slots)
+    invariant is_right(layer, beliefs, slots) and is_complete(layer, beliefs.size, posts)
 
     layer = layer_before(beliefs, slots, layer, posts)
   }
 
+  denominator = weights.of(Tally {})
+  prove denominator.value() == certainty(beliefs, slots)
   var values = List<Fraction>()
   for style in 0..beliefs.size {
-    values.push(Fraction {
-      numerator: worth_of_running(layer, Tally {}, style),
-      denominator: weights.of(Tally {}),
-    })
+    values.push(Fraction { numerator: worth_of_running(layer, Tally {}, style), denominator })
   }
 
   values
@@ -44,9 +43,15 @@ spec fn is_right(layer: Layer, beliefs: [Belief], slots: Slots) -> Bool {
   every tally, worth in layer { worth.value() == best_worth(beliefs, slots, tally) }
 }
 
+spec fn is_complete(layer: Layer, style_count: Int, posts: Int) -> Bool {
+  every tally: Tally {
+    if is_possible(tally, style_count, posts) { layer.has(tally) }
+  }
+}
+
 fn last_layer(beliefs: Beliefs, slots: Slots, weights: Weights) -> Layer {
   proved require weights.are_for(beliefs, slots)
-  claim is_right(result, beliefs, slots)
+  claim is_right(result, beliefs, slots) and is_complete(result, beliefs.size, slots)
 
   var layer = Layer()
   for tally in all_tallies(beliefs.size, slots) {
@@ -58,8 +63,8 @@ fn last_layer(beliefs: Beliefs, slots: Slots, weights: Weights) -> Layer {
 
 fn layer_before(beliefs: Beliefs, slots: Slots, next: Layer, posts: Size) -> Layer {
   require posts < slots
-  proved require is_right(next, beliefs, slots)
-  claim is_right(result, beliefs, slots)
+  proved require is_right(next, beliefs, slots) and is_complete(next, beliefs.size, posts + 1)
+  claim is_right(result, beliefs, slots) and is_complete(result, beliefs.size, posts)
 
   var layer = Layer()
   for tally in all_tallies(beliefs.size, posts) {
@@ -79,6 +84,8 @@ fn larger(take a: Integer, take b: Integer) -> Integer {
 }
 
 fn worth_of_running(next: Layer, tally: Tally, style: StyleIndex) -> Integer {
+  proved require next.has(tally.after_success(style)) and next.has(tally.after_failure(style))
+
   success = next.get(tally.after_success(style)) else panic("a layer has every tally")
   failure = next.get(tally.after_failure(style)) else panic("a layer has every tally")
   success.add(failure)
@@ -89,8 +96,8 @@ type Weights { factors: List<List<List<Integer>>> }
 
 spec fn Weights.are_for(self, beliefs: [Belief], slots: Slots) -> Bool {
   @factors.size == beliefs.size and every style, rows in @factors {
-    every successes, row in rows {
-      every failures, factor in row {
+    rows.size == slots + 1 and every successes, row in rows {
+      row.size == slots - successes + 1 and every failures, factor in row {
         factor.value() == style_weight(beliefs[style], slots, successes, failures)
       }
     }

@@ -13,6 +13,8 @@ pub type StyleIndex = Int where 0 <= it < 3
 pub data Tally { successes: [u8; 3] = [0; 3], failures: [u8; 3] = [0; 3] }
 
 pub fn Tally.after_success(self, style: StyleIndex) -> Tally {
+  require @successes[style] < max_slots
+  claim never panics
   claim result.successes[..] == @successes.with_item_at(style, @successes[style] + 1)
   claim result.failures == @failures
 
@@ -22,6 +24,8 @@ pub fn Tally.after_success(self, style: StyleIndex) -> Tally {
 }
 
 pub fn Tally.after_failure(self, style: StyleIndex) -> Tally {
+  require @failures[style] < max_slots
+  claim never panics
   claim result.failures[..] == @failures.with_item_at(style, @failures[style] + 1)
   claim result.successes == @successes
 
@@ -34,9 +38,10 @@ pub fn Tally.total_successes(self) -> Int { Int(@successes[0]) + @successes[1] +
 
 // Every tally that this many posts can lead to, once each.
 pub fn all_tallies(style_count: Size, posts: Size) -> List<Tally> {
-  claim every tally in result { posts_in(tally) == posts }
-  claim every tally in result {
-    every style in style_count..3 { is_unused(tally, style) }
+  require style_count <= 3, posts <= max_slots
+  claim every tally in result { is_possible(tally, style_count, posts) }
+  claim every tally: Tally {
+    if is_possible(tally, style_count, posts) { result.has(tally) }
   }
 
   if style_count == 0 {
@@ -45,20 +50,72 @@ pub fn all_tallies(style_count: Size, posts: Size) -> List<Tally> {
 
   last = style_count - 1
   var tallies = List<Tally>()
-  for used in 0..=posts {
-    for others in all_tallies(last, posts - used) {
-      for successes in 0..=used {
-        var tally = others
-        tally.successes[last] = u8(successes)
-        tally.failures[last] = u8(used - successes)
-        tallies.push(tally)
+  for used in 0..posts + 1 {
+    invariant every tally in tallies { is_possible(tally, style_count, posts) }
+    invariant every tally: Tally {
+      if is_possible(tally, style_count, posts) and posts_of(tally, last) < used {
+        tallies.has(tally)
       }
+    }
+
+    others = all_tallies(last, posts - used)
+    added = with_posts_of(others, last, used)
+    prove every tally: Tally {
+      if is_possible(tally, style_count, posts) and posts_of(tally, last) == used {
+        added.has(tally)
+      }
+    } by {
+      prove others.has(tally.with_results(last, 0, 0))
+      prove tally
+          .with_results(last, 0, 0)
+          .with_results(last, tally.successes[last], tally.failures[last])
+        == tally
+    }
+
+    tallies.append(added)
+  }
+
+  tallies
+}
+
+// Each of these tallies, with each way that this many posts of the style can turn out.
+fn with_posts_of(others: [Tally], style: StyleIndex, posts: Size) -> List<Tally> {
+  require posts <= max_slots
+  claim every tally in result {
+    posts_of(tally, style) == posts and any other in others {
+      tally == other.with_results(style, tally.successes[style], tally.failures[style])
+    }
+  }
+
+  claim every other in others {
+    every successes in 0..=posts {
+      result.has(other.with_results(style, u8(successes), u8(posts - successes)))
+    }
+  }
+
+  var tallies = List<Tally>()
+  for other in others {
+    for successes in 0..posts + 1 {
+      tallies.push(other.with_results(style, u8(successes), u8(posts - successes)))
     }
   }
 
   tallies
 }
 
-pub spec fn is_unused(tally: Tally, style: StyleIndex) -> Bool {
-  tally.successes[style] == 0 and tally.failures[style] == 0
+fn Tally.with_results(self, style: StyleIndex, successes: u8, failures: u8) -> Tally {
+  var tally = self
+  tally.successes[style] = successes
+  tally.failures[style] = failures
+  tally
+}
+
+spec fn posts_of(tally: Tally, style: StyleIndex) -> Int {
+  tally.successes[style] + tally.failures[style]
+}
+
+// Whether this many posts, shared among this many styles, can have this tally.
+pub spec fn is_possible(tally: Tally, style_count: Int, posts: Int) -> Bool {
+  posts_in(tally) == posts
+    and every style in 0..3 { style < style_count or posts_of(tally, style) == 0 }
 }
