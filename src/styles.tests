@@ -7,6 +7,13 @@ test "a belief is added to the record of the style that it names" {
   expect styles[1].belief() == Belief { successes: 2, failures: 10 }
 }
 
+test "case, and spaces at the ends, don't make another name" {
+  name = each("VIDEO", " video", "Video ", "video\u{a0}")
+  expect combine(two, [(name, 2, 8)]).map(style => style.start.failures) == [1, 8]
+  expect combine(two + [(name, 0, 0)], []) fails :repeated_style(_)
+  expect combine(two, [("video", 1, 1), (name, 2, 8)]) fails :repeated_belief(_)
+}
+
 test "the largest counts fit in a belief" {
   most = u32.max_value()
   styles = combine([("a", most, most), ("b", 0, 0)], [("a", most, most)])
