@@ -21,7 +21,8 @@
 - In an exact tie, the style that was entered first runs next, and the others are named.
 - With `--slots 0` there's no advice, and the chances of being best are still printed.
 - Numbers are shown to four places and chances to two, with a half rounded up. A value that would
-  round to nothing or to a certainty is shown as `<0.0001`, `<0.01%` or `>99.99%`.
+  round to nothing or to a certainty is shown as `<0.0001`, `<0.01%` or `>99.99%`. For expected
+  successes, a certainty is a success in every slot, so just under 30 in 30 slots is `>29.9999`.
 - Names that differ only in case, or in spaces at their ends, are the same name. A name can't be blank
   or have control characters.
 - A repeated style or belief is refused, and so is a belief for a style that wasn't entered.

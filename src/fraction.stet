@@ -50,27 +50,42 @@ pub fn Fraction.exact(self) -> Text {
   if denominator.to_int() == 1 { "{numerator}" } else { "{numerator}/{denominator}" }
 }
 
-// Writes it to four places. A small amount is "<0.0001", so that only zero looks like zero.
-pub fn Fraction.decimal(self) -> Text {
-  require @numerator.sign() >= 0
+// Writes an amount from 0 to `most`, to four places. One that's only close to either end is
+// "<0.0001" or the like of ">29.9999", so that it doesn't look certain.
+pub fn Fraction.decimal(self, most: Int) -> Text {
+  require @numerator.sign() >= 0, most >= 1
 
-  rounded = @ten_thousandths()
-  if rounded.is_zero() and not @numerator.is_zero() { "<0.0001" } else { with_point(rounded, 4) }
+  match @rounded(most) {
+    :just_above_zero => "<0.0001"
+    :just_below_most => ">{most - 1}.9999"
+    :ten_thousandths(count) => with_point(count, 4)
+  }
 }
 
 // Writes a chance as a percentage. One that's only close to 0 or 1 doesn't look certain.
 pub fn Fraction.percent(self) -> Text {
   require @numerator.sign() >= 0
 
-  rounded = @ten_thousandths()
-  if rounded.is_zero() and not @numerator.is_zero() { return "<0.01%" }
-  if rounded.to_int() == 10_000 and @numerator.compare(@denominator) < 0 { return ">99.99%" }
-  "{with_point(rounded, 2)}%"
+  match @rounded(1) {
+    :just_above_zero => "<0.01%"
+    :just_below_most => ">99.99%"
+    :ten_thousandths(count) => "{with_point(count, 2)}%"
+  }
 }
 
-fn Fraction.ten_thousandths(self) -> Integer {
-  @numerator.mul_int(10_000).div_rounded(@denominator, :half_up)
+type Rounded = just_above_zero | just_below_most | ten_thousandths(Integer)
+
+fn Fraction.rounded(self, most: Int) -> Rounded {
+  require @numerator.sign() >= 0, most >= 1
+
+  count = @numerator.mul_int(10_000).div_rounded(@denominator, :half_up)
     else panic("a denominator is above zero")
+  if count.is_zero() and not @numerator.is_zero() { return :just_above_zero }
+  if count == Integer.from_int(most).mul_int(10_000) and @compare(Fraction.of(most, 1)) < 0 {
+    return :just_below_most
+  }
+
+  :ten_thousandths(count)
 }
 
 fn with_point(digits: Integer, places: Size) -> Text {

@@ -8,15 +8,20 @@ test "a fraction is written in lowest terms" {
 }
 
 test "a decimal is rounded to the nearest, with a half going up" {
-  expect Fraction.of(2, 3).decimal() == "0.6667"
-  expect Fraction.of(61, 3).decimal() == "20.3333"
-  expect Fraction.of(1, 20_000).decimal() == "0.0001"
+  expect Fraction.of(2, 3).decimal(30) == "0.6667"
+  expect Fraction.of(61, 3).decimal(30) == "20.3333"
+  expect Fraction.of(1, 20_000).decimal(30) == "0.0001"
   expect Fraction.of(1, 32).percent() == "3.13%"
 }
 
 test "only zero looks like zero, and only a certainty looks certain" {
-  expect Fraction.of(0, 5).decimal() == "0.0000"
-  expect Fraction.of(1, 20_001).decimal() == "<0.0001"
+  expect Fraction.of(0, 5).decimal(30) == "0.0000"
+  expect Fraction.of(1, 20_001).decimal(30) == "<0.0001"
+  expect Fraction.of(599_998, 20_000).decimal(30) == "29.9999"
+  expect Fraction.of(599_999, 20_000).decimal(30) == ">29.9999"
+  expect Fraction.of(30, 1).decimal(30) == "30.0000"
+  expect Fraction.of(19_999, 20_000).decimal(1) == ">0.9999"
+  expect Fraction.of(19_999, 20_000).decimal(2) == "1.0000"
   expect Fraction.of(0, 5).percent() == "0.00%"
   expect Fraction.of(1, 20_001).percent() == "<0.01%"
   expect Fraction.of(9999, 10_000).percent() == "99.99%"

@@ -56,6 +56,28 @@ test "with no slots left, it reports just the chances" with scenarios {
   })
 }
 
+test "a post that's nearly sure to succeed doesn't look certain" with scenarios {
+  expected = """
+    Run next: b
+
+    Style  Successes  Failures   Belief  Chance best  Expected if next
+    a              0         1      1:1       <0.01%            0.3333
+    b              0         0  20000:1      >99.99%           >0.9999
+
+    Expected successes in 1 slot
+      following the advice  >0.9999
+      taking turns           0.3333
+      sticking with a        0.3333
+      sticking with b       >0.9999
+    Gain over taking turns   0.6666
+
+    """
+  with_tool(() => {
+    expect run_command("--slots 1 --style a 0 1 --style b 0 0 --belief b 20000 1 --brief")
+      == CommandResult { stdout: expected }
+  })
+}
+
 fn first_line(arguments: Str) -> Text { run_command(arguments).stdout.cut('\n').0 }
 
 test "ties are named" with scenarios {

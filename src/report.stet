@@ -14,7 +14,7 @@ pub fn report(styles: Styles, slots: Slots?, is_brief: Bool) -> Text uses nothin
   chances = chances_of_being_best(beliefs)
   advice = slots.map(count => advise(beliefs, count))
 
-  var sections: List<Text> = [headline(styles, advice), style_table(styles, chances, advice)]
+  var sections: List<Text> = [headline(styles, advice), style_table(styles, chances, advice, slots)]
   if advice is some(given) and slots is some(count) {
     sections.push(comparison(styles, given, count))
   }
@@ -34,7 +34,7 @@ fn headline(styles: Styles, advice: Advice?) -> Text {
   "Run next: {styles[given.next].name}{tie}\n"
 }
 
-fn style_table(styles: Styles, chances: [Fraction], advice: Advice?) -> Text {
+fn style_table(styles: Styles, chances: [Fraction], advice: Advice?, slots: Slots?) -> Text {
   var header: List<Text> = ["Style", "Successes", "Failures", "Belief", "Chance best"]
   if advice is not none { header.push("Expected if next") }
 
@@ -47,7 +47,10 @@ fn style_table(styles: Styles, chances: [Fraction], advice: Advice?) -> Text {
       "{style.start.successes}:{style.start.failures}",
       chances[at].percent(),
     ]
-    if advice is some(given) { row.push(given.values_if_next[at].decimal()) }
+    if advice is some(given) and slots is some(count) {
+      row.push(given.values_if_next[at].decimal(count))
+    }
+
     rows.push(row)
   }
 
@@ -56,14 +59,14 @@ fn style_table(styles: Styles, chances: [Fraction], advice: Advice?) -> Text {
 
 fn comparison(styles: Styles, advice: Advice, slots: Slots) -> Text {
   var rows: List<List<Text>> = [
-    ["  following the advice", advice.expected().decimal()],
-    ["  taking turns", advice.taking_turns.decimal()],
+    ["  following the advice", advice.expected().decimal(slots)],
+    ["  taking turns", advice.taking_turns.decimal(slots)],
   ]
   for at, style in styles {
-    rows.push(["  sticking with {style.name}", advice.sticking[at].decimal()])
+    rows.push(["  sticking with {style.name}", advice.sticking[at].decimal(slots)])
   }
 
-  rows.push(["Gain over taking turns", advice.gain_over_taking_turns().decimal()])
+  rows.push(["Gain over taking turns", advice.gain_over_taking_turns().decimal(slots)])
   "Expected successes in {slots.with_noun("slot", "slots")}\n"
     + unicode.format_table(rows, [:left, :right])
 }
