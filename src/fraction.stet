@@ -78,8 +78,22 @@ type Rounded = just_above_zero | just_below_most | ten_thousandths(Integer)
 fn Fraction.rounded(self, most: Int) -> Rounded {
   require @numerator.sign() >= 0, most >= 1
 
+  // The count is the nearest, with a half going up, but never down to 0 or up to `most`.
+  spec scaled = 10_000 * @numerator.value()
+  spec whole = @denominator.value()
+  claim match result {
+    :ten_thousandths(count) => -whole < 2 * (count.value() * whole - scaled) <= whole
+      and (count.value() == 0) == (scaled == 0)
+      and (count.value() != 10_000 * most or scaled >= 10_000 * most * whole)
+    :just_above_zero => 0 < 2 * scaled < whole
+    :just_below_most => 0 < 2 * (10_000 * most * whole - scaled) <= whole
+  }
+
+  claim never panics except ["deep recursion"]
+
   count = @numerator.mul_int(10_000).div_rounded(@denominator, :half_up)
     else panic("a denominator is above zero")
+  proof count.equals_by_value(Integer.from_int(most).mul_int(10_000))
   if count.is_zero() and not @numerator.is_zero() { return :just_above_zero }
   if count == Integer.from_int(most).mul_int(10_000) and @compare(Fraction.of(most, 1)) < 0 {
     return :just_below_most

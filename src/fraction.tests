@@ -29,6 +29,26 @@ test "only zero looks like zero, and only a certainty looks certain" {
   expect Fraction.of(5, 5).percent() == "100.00%"
 }
 
+type Share = Int where 0 <= it <= 300_000
+
+test "every digit is written in its place" (count: Share) {
+  expect Fraction.of(count, 10_000).decimal(30) == "{count / 10_000}.{(count % 10_000).zero_pad(4)}"
+}
+
+test "every percentage is written in its place" {
+  for count in 0..=10_000 {
+    expect Fraction.of(count, 10_000).percent() == "{count / 100}.{(count % 100).zero_pad(2)}%"
+  }
+}
+
+test "lowest terms keep the value, and share no factor" (a: u16, b: Denominator, c: Denominator) {
+  written = Fraction.of(Int(a) * c, Int(b) * c).exact()
+  (top, bottom) = written.cut('/')
+  numerator = top.to_int() else panic("the numerator is a number")
+  denominator = (bottom else "1").to_int() else panic("the denominator is a number")
+  expect numerator * b == denominator * a and numerator.gcd(denominator) == 1
+}
+
 test "arithmetic agrees with whole numbers" (a: i16, b: Denominator, c: i16, d: Denominator) {
   left = Fraction.of(a, b)
   right = Fraction.of(c, d)
