@@ -26,6 +26,14 @@ Options is cli.Cli {
 }
 
 fn main() -> u8 {
+  // If it exits with 0 after reading its options, it has printed just the report for those.
+  claim if result == 0 {
+    any cli.read<Options>(_, _, _, _, _) returned options {
+      styles.combine(options.records, options.beliefs) returns entered
+        and io.printed() == report(entered, Slots.of(options.slots), options.brief).bytes
+    }
+  }
+
   options = cli.read<Options>("nextpost", reject_repeats: true) catch e { return cli.report(e) }
   entered = styles.combine(options.records, options.beliefs) catch problem {
     return cli.report(cli.invalid("nextpost", system.unquoted_line(problem.message())))

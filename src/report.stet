@@ -1,40 +1,108 @@
 // Words the answer. Nothing is rounded before it gets here.
 import unicode
 import ./advice { Advice, advise }
-import ./belief { Beliefs }
 import ./chance { chances_of_being_best }
 import ./fraction { Fraction }
-import ./styles { Styles }
+import ./styles { Styles, beliefs_of }
 import ./tally { Slots }
 
 // With no slots left there's nothing to advise, but there are still the chances to report.
 // It uses no ports, so no clock, file or random number can sway the advice.
 pub fn report(styles: Styles, slots: Slots?, is_brief: Bool) -> Text uses nothing {
-  beliefs: Beliefs = styles.map(style => style.belief())
+  // Every section is given these styles' own chances and advice.
+  spec own_chances = chances_of_being_best(beliefs_of(styles))
+  claim if slots is some(count) {
+    own_advice = advise(beliefs_of(styles), count)
+    result
+      == headline(styles, own_advice)
+        + "\n"
+        + aligned(style_rows(styles, own_chances, own_advice, count))
+        + "\n"
+        + comparison_title(count)
+        + aligned(comparison_rows(styles, own_advice, count))
+        + if is_brief { "" } else { "\n" + exact_values(styles, own_chances, own_advice) }
+  } else {
+    result
+      == headline(styles, none)
+        + "\n"
+        + aligned(style_rows(styles, own_chances, none, none))
+        + if is_brief { "" } else { "\n" + exact_values(styles, own_chances, none) }
+  }
+
+  beliefs = beliefs_of(styles)
   chances = chances_of_being_best(beliefs)
   advice = slots.map(count => advise(beliefs, count))
 
-  var sections: List<Text> = [headline(styles, advice), style_table(styles, chances, advice, slots)]
+  var text = headline(styles, advice) + "\n" + aligned(style_rows(styles, chances, advice, slots))
   if advice is some(given) and slots is some(count) {
-    sections.push(comparison(styles, given, count))
+    text.add("\n" + comparison_title(count) + aligned(comparison_rows(styles, given, count)))
   }
 
-  if not is_brief { sections.push(exact_values(styles, chances, advice)) }
-  sections.join("\n")
+  if not is_brief { text.add("\n" + exact_values(styles, chances, advice)) }
+  text
 }
 
 fn headline(styles: Styles, advice: Advice?) -> Text {
-  given = advice else return "No slots remain, so there's no next post.\n"
-  var tied = List<Text>()
-  for at, style in styles {
-    if at != given.next and given.is_best(at) { tied.push(style.name) }
+  // It names the advised style, and then any others that are exactly as good.
+  claim if advice is some(given) {
+    tied = tied_names(styles, given)
+    result
+      == "Run next: {styles[given.next].name}" + match tied {
+        [] => "\n"
+        [one] => " (exactly tied with {one})\n"
+        else => " (exactly tied with {tied[0]} and {tied[1]})\n"
+      }
   }
 
+  given = advice else return "No slots remain, so there's no next post.\n"
+  tied = tied_names(styles, given)
   tie = if tied.is_empty() { "" } else { " (exactly tied with {tied.join(" and ")})" }
   "Run next: {styles[given.next].name}{tie}\n"
 }
 
-fn style_table(styles: Styles, chances: [Fraction], advice: Advice?, slots: Slots?) -> Text {
+fn tied_names(styles: Styles, advice: Advice) -> List<Text> {
+  require advice.values_if_next.size == styles.size
+  claim result.size <= 2
+  claim result
+    == range_list(0, styles.size)
+      .filter(
+        at => at != advice.next
+          and advice.values_if_next[at].is_equal_to(advice.values_if_next[advice.next])
+      )
+      .map(at => styles[at].name)
+
+  var tied = List<Text>()
+  for at, style in styles {
+    if at != advice.next and advice.is_best(at) { tied.push(style.name) }
+  }
+
+  tied
+}
+
+fn style_rows(
+  styles: Styles,
+  chances: [Fraction],
+  advice: Advice?,
+  slots: Slots?,
+) -> List<List<Text>> {
+  // Below the header, each style has one row, with its own name and its own figures.
+  claim result.size == styles.size + 1
+  claim every at, style in styles {
+    row = result[at + 1]
+    row[..5] == [
+      style.name,
+      "{style.successes}",
+      "{style.failures}",
+      "{style.start.successes}:{style.start.failures}",
+      chances[at].percent(),
+    ]
+      and if advice is some(given) and slots is some(count) {
+        row[5..] == [given.values_if_next[at].decimal(count)]
+      } else {
+        row.size == 5
+      }
+  }
+
   var header: List<Text> = ["Style", "Successes", "Failures", "Belief", "Chance best"]
   if advice is not none { header.push("Expected if next") }
 
@@ -54,10 +122,25 @@ fn style_table(styles: Styles, chances: [Fraction], advice: Advice?, slots: Slot
     rows.push(row)
   }
 
-  unicode.format_table(rows, [:left, :right, :right, :right, :right, :right])
+  rows
 }
 
-fn comparison(styles: Styles, advice: Advice, slots: Slots) -> Text {
+fn comparison_title(slots: Slots) -> Text {
+  "Expected successes in {slots.with_noun("slot", "slots")}\n"
+}
+
+fn comparison_rows(styles: Styles, advice: Advice, slots: Slots) -> List<List<Text>> {
+  // Each way of filling the slots has one row, with its own value.
+  claim result.size == styles.size + 3
+  claim result[0] == ["  following the advice", advice.values_if_next[advice.next].decimal(slots)]
+  claim result[1] == ["  taking turns", advice.taking_turns.decimal(slots)]
+  claim every at, style in styles {
+    result[at + 2] == ["  sticking with {style.name}", advice.sticking[at].decimal(slots)]
+  }
+
+  claim result[styles.size + 2]
+    == ["Gain over taking turns", advice.gain_over_taking_turns().decimal(slots)]
+
   var rows: List<List<Text>> = [
     ["  following the advice", advice.expected().decimal(slots)],
     ["  taking turns", advice.taking_turns.decimal(slots)],
@@ -67,11 +150,27 @@ fn comparison(styles: Styles, advice: Advice, slots: Slots) -> Text {
   }
 
   rows.push(["Gain over taking turns", advice.gain_over_taking_turns().decimal(slots)])
-  "Expected successes in {slots.with_noun("slot", "slots")}\n"
-    + unicode.format_table(rows, [:left, :right])
+  rows
 }
 
 fn exact_values(styles: Styles, chances: [Fraction], advice: Advice?) -> Text {
+  // Each style has one line, with its own name and its own chance.
+  claim result
+    == "Exact values\n"
+      + "  chance that {styles[0].name} is best: {chances[0].exact()}\n"
+      + "  chance that {styles[1].name} is best: {chances[1].exact()}\n"
+      + (if styles.size == 3 {
+        "  chance that {styles[2].name} is best: {chances[2].exact()}\n"
+      } else {
+        ""
+      })
+      + if advice is some(given) {
+        "  expected successes: {given.values_if_next[given.next].exact()}\n"
+          + "  gain over taking turns: {given.gain_over_taking_turns().exact()}\n"
+      } else {
+        ""
+      }
+
   var text = "Exact values\n"
   for at, style in styles {
     text.add("  chance that {style.name} is best: {chances[at].exact()}\n")
@@ -83,4 +182,9 @@ fn exact_values(styles: Styles, chances: [Fraction], advice: Advice?) -> Text {
   }
 
   text
+}
+
+// Names go on the left, and figures on the right.
+fn aligned(rows: [List<Text>]) -> Text {
+  unicode.format_table(rows, [:left, :right, :right, :right, :right, :right])
 }

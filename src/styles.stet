@@ -130,3 +130,9 @@ pub fn Style.belief(self) -> Belief {
 
   Belief { successes: @start.successes + @successes, failures: @start.failures + @failures }
 }
+
+pub fn beliefs_of(styles: Styles) -> Beliefs {
+  claim result.size == styles.size and every at, style in styles { result[at] == style.belief() }
+
+  styles.map(style => style.belief())
+}
