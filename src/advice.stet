@@ -3,7 +3,8 @@ import ./belief { Beliefs }
 import ./expectation { best_worth, certainty, weight, weights_follow_beliefs, worth_if_next }
 import ./fraction { Fraction }
 import ./guarantees {
-  difference_of_worths, no_schedule_is_better, schedule_worth, sticking_is_no_better, sum_of_worths,
+  choice_is_within_slots, difference_of_worths, no_schedule_is_better, schedule_worth,
+  sticking_is_no_better, sum_of_worths,
 }
 import ./plan
 import ./symmetry { twins_are_worth_the_same }
@@ -54,6 +55,11 @@ pub fn advise(beliefs: Beliefs, slots: Slots) -> Advice {
   claim result.expected().is_at_least(result.taking_turns)
   claim every value in result.sticking { result.expected().is_at_least(value) }
 
+  // Nothing expects fewer successes than none, or more than there are slots.
+  claim every value in result.values_if_next { value.is_within(slots) }
+  claim every value in result.sticking { value.is_within(slots) }
+  claim result.taking_turns.is_within(slots)
+
   // The gain is exactly what the advice expects beyond taking turns.
   claim result.gain_over_taking_turns()
     .equals(best_worth(beliefs, slots, Tally {}) - by_turns, whole)
@@ -76,6 +82,12 @@ pub fn advise(beliefs: Beliefs, slots: Slots) -> Advice {
     }
   } by {
     twins_are_worth_the_same(beliefs, slots, a, b)
+  }
+
+  prove every style in 0..beliefs.size {
+    0 <= worth_if_next(beliefs, slots, Tally {}, style) <= slots * whole
+  } by {
+    choice_is_within_slots(beliefs, slots, Tally {}, style)
   }
 
   values_if_next = plan.values_if_next(beliefs, slots)
@@ -151,7 +163,9 @@ fn values_of_sticking(beliefs: Beliefs, slots: Slots) -> List<Fraction> {
   }
 
   claim every style, value in result { value == beliefs[style].success_rate().times(slots) }
-  claim every value in result { is_at_most_best(value, beliefs, slots) }
+  claim every value in result {
+    is_at_most_best(value, beliefs, slots) and value.is_within(slots)
+  }
 
   var values = List<Fraction>()
   for style, belief in beliefs {
@@ -168,13 +182,14 @@ fn value_of_schedule(beliefs: Beliefs, slots: Slots, schedule: [StyleIndex]) -> 
   require schedule.size == slots, every style in schedule { style < beliefs.size }
   spec whole = certainty(beliefs, slots)
   claim result.equals(schedule_worth(beliefs, slots, Tally {}, schedule), whole)
-  claim is_at_most_best(result, beliefs, slots)
+  claim is_at_most_best(result, beliefs, slots) and result.is_within(slots)
 
   proof no_schedule_is_better(beliefs, slots, Tally {}, schedule)
   var total = Fraction.of(0, 1)
   for slot, style in schedule {
     // The total is the worth of the slots so far, with another denominator.
     invariant total.equals(schedule_worth(beliefs, slots, Tally {}, schedule[..slot]), whole)
+    invariant total.is_within(slot)
 
     rate = beliefs[style].success_rate()
     spec so_far = schedule_worth(beliefs, slots, Tally {}, schedule[..slot])

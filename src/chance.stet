@@ -20,7 +20,8 @@ pub fn chances_of_being_best(beliefs: Beliefs) -> List<Fraction> {
   claim every style, chance in result { is_chance_of(chance, beliefs, style) }
   claim twins_agree(beliefs, result)
 
-  // They share a denominator, and add up to exactly 1.
+  // Each is from 0 to 1. They share a denominator, and add up to exactly 1.
+  claim every chance in result { chance.is_within(1) }
   claim every chance in result {
     chance.denominator.value() == result.sum(each => each.numerator.value())
   }

@@ -16,6 +16,10 @@ pub spec fn Fraction.is_at_least(self, other: Fraction) -> Bool {
   @numerator.value() * other.denominator.value() >= other.numerator.value() * @denominator.value()
 }
 
+pub spec fn Fraction.is_within(self, most: Int) -> Bool {
+  0 <= @numerator.value() <= most * @denominator.value()
+}
+
 pub fn Fraction.of(numerator: Int, denominator: Int) -> Fraction {
   require denominator > 0
 
@@ -53,7 +57,7 @@ pub fn Fraction.exact(self) -> Text {
 // Writes an amount from 0 to `most`, to four places. One that's only close to either end is
 // "<0.0001" or the like of ">29.9999", so that it doesn't look certain.
 pub fn Fraction.decimal(self, most: Int) -> Text {
-  require @numerator.sign() >= 0, most >= 1
+  proved require @numerator.value() >= 0, most >= 1
 
   match @rounded(most) {
     :just_above_zero => "<0.0001"
@@ -64,7 +68,7 @@ pub fn Fraction.decimal(self, most: Int) -> Text {
 
 // Writes a chance as a percentage. One that's only close to 0 or 1 doesn't look certain.
 pub fn Fraction.percent(self) -> Text {
-  require @numerator.sign() >= 0
+  proved require @numerator.value() >= 0
 
   match @rounded(1) {
     :just_above_zero => "<0.01%"
@@ -76,7 +80,7 @@ pub fn Fraction.percent(self) -> Text {
 type Rounded = just_above_zero | just_below_most | ten_thousandths(Integer)
 
 fn Fraction.rounded(self, most: Int) -> Rounded {
-  require @numerator.sign() >= 0, most >= 1
+  proved require @numerator.value() >= 0, most >= 1
 
   // The count is the nearest, with a half going up, but never down to 0 or up to `most`.
   spec scaled = 10_000 * @numerator.value()

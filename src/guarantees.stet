@@ -133,6 +133,36 @@ proof fn worth_of_one_style(
   }
 }
 
+// No run has more successes than slots, so no plan expects more.
+pub proof fn choice_is_within_slots(
+  beliefs: [Belief],
+  slots: Slots,
+  tally: Tally,
+  style: StyleIndex,
+) {
+  require style < beliefs.size, beliefs.size >= 2, posts_in(tally) < slots
+  claim 0 <= worth_if_next(beliefs, slots, tally, style) <= slots * weight(beliefs, slots, tally)
+  decreases (slots - posts_in(tally), 0)
+
+  weights_follow_beliefs(beliefs, slots, tally, style)
+  best_is_within_slots(beliefs, slots, tally.after_success(style))
+  best_is_within_slots(beliefs, slots, tally.after_failure(style))
+}
+
+proof fn best_is_within_slots(beliefs: [Belief], slots: Slots, tally: Tally) {
+  require beliefs.size >= 2, posts_in(tally) <= slots
+  claim 0 <= best_worth(beliefs, slots, tally) <= slots * weight(beliefs, slots, tally)
+  decreases (slots - posts_in(tally), 1)
+
+  if posts_in(tally) < slots {
+    choice_is_within_slots(beliefs, slots, tally, 0)
+    choice_is_within_slots(beliefs, slots, tally, 1)
+    if beliefs.size > 2 { choice_is_within_slots(beliefs, slots, tally, 2) }
+  } else {
+    prove weight(beliefs, slots, tally) >= 0
+  }
+}
+
 pub proof fn sum_of_worths(a: Fraction, b: Fraction, x: Int, y: Int, whole: Int) {
   require a.equals(x, whole), b.equals(y, whole)
   claim a.add(b).equals(x + y, whole)

@@ -34,6 +34,15 @@ fn main() -> u8 {
     }
   }
 
+  // Styles that are clear get their report unless it can't be written, and others exit with 2.
+  claim every cli.read<Options>(_, _, _, _, _) returned options {
+    if styles.combine(options.records, options.beliefs) returns _ {
+      result == if io.with_stdout failed { 1 } else { 0 }
+    } else {
+      result == 2
+    }
+  }
+
   options = cli.read<Options>("nextpost", reject_repeats: true) catch e { return cli.report(e) }
   entered = styles.combine(options.records, options.beliefs) catch problem {
     return cli.report(cli.invalid("nextpost", system.unquoted_line(problem.message())))

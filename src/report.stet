@@ -2,7 +2,7 @@
 import unicode
 import ./advice { Advice, advise }
 import ./chance { chances_of_being_best }
-import ./fraction { Fraction }
+import ./fraction { Fraction, divide_exactly }
 import ./styles { Styles, beliefs_of }
 import ./tally { Slots }
 
@@ -28,6 +28,11 @@ pub fn report(styles: Styles, slots: Slots?, is_brief: Bool) -> Text uses nothin
         + aligned(style_rows(styles, own_chances, none, none))
         + if is_brief { "" } else { "\n" + exact_values(styles, own_chances, none) }
   }
+
+  // There's always a report, given enough memory, stack and time. The library's gcd isn't proved,
+  // so `divide_exactly` checks that it divides each fraction that's put in lowest terms.
+  claim never panics except ["deep recursion", divide_exactly]
+  claim terminates
 
   beliefs = beliefs_of(styles)
   chances = chances_of_being_best(beliefs)
@@ -85,6 +90,11 @@ fn style_rows(
   advice: Advice?,
   slots: Slots?,
 ) -> List<List<Text>> {
+  proved require chances.size == styles.size and every chance in chances { chance.is_within(1) }
+  proved require if advice is some(given) and slots is some(count) {
+    can_show(given, styles, count)
+  }
+
   // Below the header, each style has one row, with its own name and its own figures.
   claim result.size == styles.size + 1
   claim every at, style in styles {
@@ -125,11 +135,21 @@ fn style_rows(
   rows
 }
 
+spec fn can_show(advice: Advice, styles: Styles, slots: Slots) -> Bool {
+  advice.values_if_next.size == styles.size
+    and (every value in advice.values_if_next { value.is_within(slots) })
+    and (every value in advice.sticking { value.is_within(slots) })
+    and advice.taking_turns.is_within(slots)
+    and advice.values_if_next[advice.next].is_at_least(advice.taking_turns)
+}
+
 fn comparison_title(slots: Slots) -> Text {
   "Expected successes in {slots.with_noun("slot", "slots")}\n"
 }
 
 fn comparison_rows(styles: Styles, advice: Advice, slots: Slots) -> List<List<Text>> {
+  proved require can_show(advice, styles, slots)
+
   // Each way of filling the slots has one row, with its own value.
   claim result.size == styles.size + 3
   claim result[0] == ["  following the advice", advice.values_if_next[advice.next].decimal(slots)]
