@@ -1,5 +1,6 @@
 // These tests run the real main on a simulated machine.
 import server/scenarios { CommandResult, run_command }
+import ./examples { SmallCount }
 
 const rivals = "--style photo 3 1 --style video 1 2"
 
@@ -35,6 +36,102 @@ test "the whole report" with scenarios {
     expect run_command("--slots 20 {rivals}") == CommandResult { stdout: expected }
     brief = run_command("--slots 20 {rivals} --brief").stdout
     expect brief == expected.cut_text("\nExact values").0
+  })
+}
+
+// The next three reports were worked out separately, in Python's fractions.
+test "the whole report, when the third style wins" with scenarios {
+  expected = """
+    Run next: poll
+
+    Style  Successes  Failures  Belief  Chance best  Expected if next
+    photo          2         3     1:1       29.61%            4.0847
+    video          1         4     3:2       21.43%            4.0291
+    poll           1         0     2:3       48.95%            4.1537
+
+    Expected successes in 8 slots
+      following the advice  4.1537
+      taking turns          3.4857
+      sticking with photo   3.4286
+      sticking with video   3.2000
+      sticking with poll    4.0000
+    Gain over taking turns  0.6680
+
+    Exact values
+      chance that photo is best: 1148981/3879876
+      chance that video is best: 1523/7106
+      chance that poll is best: 172667/352716
+      expected successes: 698527/168168
+      gain over taking turns: 561707/840840
+
+    """
+  arguments = "--slots 8 --belief poll 2 3 --style photo 2 3 --style video 1 4 --style poll 1 0"
+    + " --belief video 3 2"
+  with_tool(() => {
+    expect run_command(arguments) == CommandResult { stdout: expected }
+  })
+}
+
+test "the whole report, when the second style wins and isn't the likeliest to be best"
+    with scenarios {
+  expected = """
+    Run next: video
+
+    Style  Successes  Failures  Belief  Chance best  Expected if next
+    photo         11         8     1:1       54.04%            4.2233
+    video          0         0     1:1       42.29%            4.2872
+    poll           2         6     1:1        3.68%            3.9489
+
+    Expected successes in 7 slots
+      following the advice  4.2872
+      taking turns          3.3143
+      sticking with photo   4.0000
+      sticking with video   3.5000
+      sticking with poll    2.1000
+    Gain over taking turns  0.9730
+
+    Exact values
+      chance that photo is best: 37846/70035
+      chance that video is best: 148072/350175
+      chance that poll is best: 613/16675
+      expected successes: 8403/1960
+      gain over taking turns: 1907/1960
+
+    """
+  arguments = "--slots 7 --style photo 11 8 --style video 0 0 --style poll 2 6"
+  with_tool(() => {
+    expect run_command(arguments) == CommandResult { stdout: expected }
+  })
+}
+
+test "the whole report, when different records add up to the same belief" with scenarios {
+  expected = """
+    Run next: video (exactly tied with poll)
+
+    Style  Successes  Failures  Belief  Chance best  Expected if next
+    photo          0         2     1:1        2.56%            3.0346
+    video          3         1     1:1       48.72%            3.5026
+    poll           0         0     4:2       48.72%            3.5026
+
+    Expected successes in 5 slots
+      following the advice  3.5026
+      taking turns          2.5000
+      sticking with photo   1.2500
+      sticking with video   3.3333
+      sticking with poll    3.3333
+    Gain over taking turns  1.0026
+
+    Exact values
+      chance that photo is best: 1/39
+      chance that video is best: 19/39
+      chance that poll is best: 19/39
+      expected successes: 662/189
+      gain over taking turns: 379/378
+
+    """
+  arguments = "--slots 5 --style photo 0 2 --style video 3 1 --style poll 0 0 --belief poll 4 2"
+  with_tool(() => {
+    expect run_command(arguments) == CommandResult { stdout: expected }
   })
 }
 
@@ -84,6 +181,10 @@ test "ties are named" with scenarios {
   with_tool(() => {
     expect first_line("--slots 5 --style a 0 0 --style b 0 0 --style c 0 0")
       == "Run next: a (exactly tied with b and c)"
+    expect first_line("--slots 5 --style a 2 1 --style b 0 4 --style c 2 1")
+      == "Run next: a (exactly tied with c)"
+    expect first_line("--slots 1 --style a 0 1 --style b 9 9 --style c 0 0")
+      == "Run next: b (exactly tied with c)"
     expect first_line("--slots 5 --style a 0 4 --style b 2 1 --style c 2 1")
       == "Run next: b (exactly tied with c)"
   })
@@ -109,6 +210,55 @@ test "renaming the styles or reordering the beliefs changes no number" with scen
   })
 }
 
+type FewSlots = Int where 0 <= it <= 5
+
+data Entered {
+  successes: u8,
+  failures: u8,
+  imagined_successes: SmallCount,
+  imagined_failures: SmallCount,
+}
+
+// Leaves out the lines that may depend on the order of entry, and sorts the rest.
+fn lines_in_any_order(slots: Int, styles: [(Text, Entered)]) -> List<Text> {
+  var arguments = "--slots {slots}"
+  for (name, style) in styles {
+    arguments.add(" --style {name} {style.successes} {style.failures}")
+    arguments.add(" --belief {name} {style.imagined_successes} {style.imagined_failures}")
+  }
+
+  ran = run_command(arguments)
+  expect ran.exit_code == 0 and ran.stderr == ""
+  ran.stdout.lines()
+    .filter(line => not line.contains("taking turns") and not line.contains("exactly tied"))
+    .map(line => line.words().list().join(" "))
+    .sorted()
+}
+
+test "each figure follows its name when the styles are reordered" (
+  a: Entered,
+  b: Entered,
+  c: Entered,
+  slots: FewSlots,
+) with scenarios {
+  with_tool(() => {
+    original = lines_in_any_order(slots, [("a", a), ("b", b), ("c", c)])
+    expect lines_in_any_order(slots, [("b", b), ("a", a), ("c", c)]) == original
+    expect lines_in_any_order(slots, [("c", c), ("a", a), ("b", b)]) == original
+  })
+}
+
+test "it warns only above 30,000 posts, real and imagined" with scenarios {
+  set_time_limit(120s)
+  with_tool(() => {
+    arguments = "--slots 0 --brief --style a 0 0 --style b 0 20000 --belief b 1"
+    expect run_command("{arguments} 9997").stderr == ""
+    warned = run_command("{arguments} 9998")
+    expect warned.stderr == "nextpost: exact chances for so many posts may take a long time\n"
+    expect warned.exit_code == 0 and warned.stdout.contains(">99.99%")
+  })
+}
+
 test "a wrong command line exits with 2" with scenarios {
   with_tool(() => {
     expect run_command(rivals) == refusal("--slots is needed")
@@ -122,5 +272,13 @@ test "a wrong command line exits with 2" with scenarios {
       == refusal("--belief has to be an integer")
     expect run_command("--slots 5 {rivals} --belief poll 1 1")
       == refusal("\"poll\" has a --belief but no --style")
+    expect run_command("--slots 5 {rivals} --style PHOTO 1 1")
+      == refusal("\"PHOTO\" has more than one --style")
+    expect run_command("--slots 5 {rivals} --belief photo 1 1 --belief photo 1 1")
+      == refusal("\"photo\" has more than one --belief")
+    expect run_command("--slots 5 {rivals} --belief photo 0 1")
+      == refusal("the --belief for \"photo\" needs at least 1 success and 1 failure")
+    expect run_command("--slots 5 {rivals} --style ' ' 0 0")
+      == refusal("a style's name can't be blank or have control characters")
   })
 }

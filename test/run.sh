@@ -34,3 +34,9 @@ expect_line 'c            155       345     1:1       32.03%'
 "$PROGRAM" --slots 30 --style a 2000 18000 --style b 2000 18000 > out 2> err
 expect_line '  chance that a is best: 1/2'
 grep -qF 'may take a long time' err
+
+# Output that can't be written is an error. Here standard output is closed.
+status=0
+"$PROGRAM" --slots 1 --style a 0 0 --style b 0 0 >&- 2> err || status=$?
+[ "$status" -eq 1 ] || { echo "expected exit code 1, but got $status"; exit 1; }
+grep -qF 'output was lost' err
