@@ -33,6 +33,7 @@ pub fn chances_of_being_best(beliefs: Beliefs) -> List<Fraction> {
   proof one_style_is_best(beliefs)
   var chances = List<Fraction>()
   for style, belief in beliefs {
+    // Twins face the same rivals, though perhaps in another order.
     prove every earlier in 0..style {
       if beliefs[earlier] == belief { orders_won(beliefs, earlier) == orders_won(beliefs, style) }
     } by {
@@ -81,7 +82,6 @@ fn chance_over_one(own: Belief, rival: Belief) -> Fraction {
   proof no_wins_without_room(row_of(own), row_of(rival), nobody(), rival.successes)
   var orders = Orders(own, draws(rival)), wins = Integer.from_int(0)
   for below in rival.successes..draws(rival) + 1 {
-    invariant orders.is_ready(own, draws(rival), below)
     invariant wins.value() == wins_under(row_of(own), row_of(rival), nobody(), below)
 
     proof one_rate_has_room(row_of(rival), below)
@@ -111,9 +111,6 @@ fn chance_over_two(own: Belief, first: Belief, second: Belief) -> Fraction {
   proof rates_need_room(first_row, second_row, fewest - 1)
   proof no_wins_without_room(own_row, first_row, second_row, fewest)
   for below in fewest..rival_draws + 1 {
-    invariant own_orders.is_ready(own, rival_draws, below)
-    invariant first_orders.is_ready(first, draws(second), below - first.successes)
-    invariant second_orders.is_ready(second, draws(first), below - second.successes)
     invariant both_below.value() == both_among_lowest(first_row, second_row, below - 1)
     invariant wins.value() == wins_under(own_row, first_row, second_row, below)
 
@@ -158,7 +155,6 @@ fn Orders.with_below(edit self, below: Size) -> Integer {
 
   if below > @others { return Integer.from_int(0) }
   while @below < below {
-    invariant @is_ready(old @belief, old @others, below)
     invariant @count.value() == placings(row_of(@belief), @others, @below)
 
     above = @others - @below
@@ -189,7 +185,6 @@ fn interleavings(left: Size, right: Size) -> Integer {
     invariant ways.value() == merges(longer, taken - 1)
 
     proof merges_grow(longer, taken)
-    proof exact_quotient(ways.value() * (longer + taken), taken, merges(longer, taken))
     ways = whole_quotient(ways.mul_int(longer + taken), Integer.from_int(taken))
   }
 

@@ -36,8 +36,6 @@ pub proof fn merges_grow(left: Int, right: Int) {
   if left > 0 and right > 0 {
     merges_grow(left - 1, right)
     merges_grow(left, right - 1)
-    prove merges(left, right) == merges(left - 1, right) + merges(left, right - 1)
-    prove merges(left - 1, right) * right == merges(left, right - 1) * left
   }
 }
 
@@ -68,17 +66,6 @@ pub proof fn placings_grow(row: Row, others: Int, below: Int) {
 
   merges_grow(row.rank - 1, below + 1)
   merges_grow(row.draws - row.rank, above)
-  products_agree(
-    merges(row.rank - 1, below) * (row.rank + below),
-    merges(row.rank - 1, below + 1) * (below + 1),
-    merges(row.draws - row.rank, above) * above,
-    merges(row.draws - row.rank, above - 1) * (row.draws - row.rank + above),
-  )
-}
-
-proof fn products_agree(a: Int, b: Int, c: Int, d: Int) {
-  require a == b, c == d
-  claim a * c == b * d
 }
 
 // The ways to merge two rows so that both rates are among the lowest `count` draws.
@@ -127,16 +114,8 @@ pub proof fn both_among_one_more(first: Row, second: Row, count: Int) {
     if first.draws + second.draws > count {
       both_among_one_more(first.without_highest(), second, count)
       both_among_one_more(first, second.without_highest(), count)
-      placings_split(first, second.draws, count - first.rank)
-      placings_split(second, first.draws, count - second.rank)
     } else if first.draws + second.draws == count {
       merges_can_swap(first.draws, second.draws - 1)
-      prove placings(first, second.draws, count - first.rank)
-          + both_among_lowest(first.without_highest(), second, count - 1)
-        == merges(first.draws - 1, second.draws)
-      prove placings(second, first.draws, count - second.rank)
-          + both_among_lowest(first, second.without_highest(), count - 1)
-        == merges(first.draws, second.draws - 1)
     }
   }
 }
@@ -190,9 +169,6 @@ proof fn wins_split(own: Row, first: Row, second: Row, limit: Int) {
   if limit > 0 {
     wins_split(own, first, second, limit - 1)
     placings_split(own, first.draws + second.draws, limit - 1)
-    prove both_among_lowest(first, second, limit - 1)
-      == both_among_lowest(first.without_highest(), second, limit - 1)
-        + both_among_lowest(first, second.without_highest(), limit - 1)
   }
 }
 
@@ -215,16 +191,12 @@ pub proof fn wins_add_up(own: Row, first: Row, second: Row) {
   wins_split(own, first, second, others)
   merges_with_nothing(own.draws - own.rank)
   spec all_below = merges(own.rank - 1, others) * merges(first.draws, second.draws)
-  prove wins_under(own, first, second, others + 1)
-    == wins_under(own, first, second, others) + all_below
   spec rest = own.without_highest()
   prove winning_orders(rest, first, second)
       == wins_under(rest, first, second, others) + all_below by {
     if rest.has_rate() {
       wins_add_up(rest, first, second)
-      merges_with_nothing(rest.draws - rest.rank)
     } else {
-      no_wins_without_rates(rest, first, second, others)
       orders_by_two_merges(rest, first, second)
     }
   }

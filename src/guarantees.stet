@@ -116,6 +116,12 @@ pub proof fn sticking_is_no_better(beliefs: [Belief], slots: Slots, style: Style
   no_schedule_is_better(beliefs, slots, Tally {}, schedule)
   worth_of_one_style(beliefs, slots, style, schedule)
   weights_follow_beliefs(beliefs, slots, Tally {}, style)
+
+  // Each slot adds the weight of one success, which is the rate times the certainty.
+  spec won = weight(beliefs, slots, Tally {}.after_success(style))
+  spec posts = belief.successes + belief.failures
+  prove slots * won <= best_worth(beliefs, slots, Tally {})
+  prove slots * belief.successes * certainty(beliefs, slots) == slots * won * posts
 }
 
 proof fn worth_of_one_style(
@@ -155,9 +161,12 @@ proof fn best_is_within_slots(beliefs: [Belief], slots: Slots, tally: Tally) {
   decreases (slots - posts_in(tally), 1)
 
   if posts_in(tally) < slots {
-    choice_is_within_slots(beliefs, slots, tally, 0)
-    choice_is_within_slots(beliefs, slots, tally, 1)
-    if beliefs.size > 2 { choice_is_within_slots(beliefs, slots, tally, 2) }
+    // The best is one of the choices, and each of those is in range.
+    prove every style in 0..min(beliefs.size, 3) {
+      0 <= worth_if_next(beliefs, slots, tally, style) <= slots * weight(beliefs, slots, tally)
+    } by {
+      choice_is_within_slots(beliefs, slots, tally, style)
+    }
   } else {
     prove weight(beliefs, slots, tally) >= 0
   }

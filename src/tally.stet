@@ -51,7 +51,6 @@ pub fn all_tallies(style_count: Size, posts: Size) -> List<Tally> {
   last = style_count - 1
   var tallies = List<Tally>()
   for used in 0..posts + 1 {
-    invariant every tally in tallies { is_possible(tally, style_count, posts) }
     invariant every tally: Tally {
       if is_possible(tally, style_count, posts) and posts_of(tally, last) < used {
         tallies.has(tally)
@@ -65,6 +64,7 @@ pub fn all_tallies(style_count: Size, posts: Size) -> List<Tally> {
         added.has(tally)
       }
     } by {
+      // Without the last style's results it's one of the others, and they can be put back.
       prove others.has(tally.with_results(last, 0, 0))
       prove tally
           .with_results(last, 0, 0)
