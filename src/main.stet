@@ -1,6 +1,7 @@
 import cli
 import io
 import system
+import ./fraction { divide_exactly }
 import ./report { report }
 import ./styles { Entry }
 import ./tally { Slots, max_slots }
@@ -42,6 +43,9 @@ fn main() -> u8 {
       result == 2
     }
   }
+
+  // Nothing on the way to the report can crash. `report` says why it has these two exceptions.
+  claim never panics except ["deep recursion", divide_exactly]
 
   options = cli.read<Options>("nextpost", reject_repeats: true) catch e { return cli.report(e) }
   entered = styles.combine(options.records, options.beliefs) catch problem {
