@@ -16,6 +16,9 @@
 4. The advice depends only on the results, beliefs and slots that I entered.
 5. The chances of being best are exact, and add up to exactly 1.
 6. Rounding never picks the next post, and never shows a doubt as a certainty.
+7. A style's belief is its own record plus its own starting belief, and every figure is printed beside
+   the name of the style that it's about.
+8. Input that isn't refused gets an answer, given the time.
 
 ## Other rules
 - In an exact tie, the style that was entered first runs next, and the others are named.

@@ -50,20 +50,40 @@ Three styles and thirty slots take about a second and 100 MB. Very long records 
 slow: three styles take 3 seconds with 10,000 earlier posts each, and over a minute with 40,000 each.
 
 ## What's proved and what's tested
-These are proved of the exact values, whenever the program gives an answer:
-- The next post starts a plan that expects the most successes, and no other way of choosing posts
-  expects more, however it reacts to results.
-- The expected successes are never below those of taking turns or of sticking with one style, and
-  those two are valued correctly.
-- Styles with the same record and belief get equal expected successes and equal chances of being best.
+These are proved, for every input that the program accepts:
+- **What you entered.** A style's belief is its own record plus the starting belief that names it, or
+  1:1 if none does. Styles are refused just when there aren't two or three, a name is unprintable or
+  repeated, or a belief is repeated, has a zero or names no style.
+- **The advice.** The next post starts a plan that expects the most successes, and no other way of
+  choosing posts expects more, however it reacts to results. An exact tie goes to the style that was
+  entered first, and the others in it are named.
+- **The comparison.** The expected successes are never below those of taking turns or of sticking with
+  one style. All of those are valued correctly, from 0 up to the number of slots, and the gain is
+  exactly the advice's value minus that of taking turns.
+- **The chances of being best.** A belief can be pictured as a row of random draws, one of which is the
+  style's rate. Each chance is exactly the share of the orders of all the draws in which that style's
+  rate is highest, and the chances add up to exactly 1.
+- **Identical styles** get equal expected successes and equal chances of being best.
+- **Rounding** is to the nearest, with a half going up, but never down to nothing or up to a certainty.
+  The next post is chosen before anything is rounded.
+- **The report.** Each row has its own style's name and figures, and that report is what's printed.
+- **There's always an answer.** Given enough memory, stack and time, working out the report ends, and
+  the program doesn't crash, apart from the one check below. The backward pass misses no tally.
 
 The compiler also checks that the advice reads no clock, file or random number.
 
-These are only tested:
-- The chances of being best. They're compared with direct integration, and have to add up to 1.
-- Reading the command line, and adding each belief to its record.
-- Subtracting to get the gain, breaking and naming ties, rounding, and wording the report.
-- That it always gives an answer. That the backward pass has missed no tally is checked on every run.
+One thing is checked on every run, and not proved: the common factor that puts a fraction in lowest
+terms really divides it. That factor comes from a library function whose result is only tested.
 
-src/plan.stet has the backward pass and src/chance.stet has the chances. The claims are in
-src/advice.stet, and src/expectation.stet defines what they mean.
+The proofs stop at these, which are only tested:
+- That the share of orders is the chance that a rate is highest. That's a standard result, and the
+  chances are compared with direct integration for up to several hundred posts of each style.
+- Turning the command line into names and numbers, which names count as the same or as unprintable,
+  the wording of refusals, and the warning about long records.
+- Writing an exact or a rounded value as digits, and the tables' headings and alignment. Whole reports
+  are pinned for two and three styles, with each of the three winning and with a tie.
+- The full size: test/run.sh runs thirty slots, and records of up to 20,000 posts.
+
+src/plan.stet has the backward pass and src/chance.stet has the chances. The claims are at the top of
+their functions, and `stet prove --list-claims` lists them. src/expectation.stet defines what they mean
+by expected successes, and src/orders.stet by the chance of being best.
