@@ -282,3 +282,10 @@ test "a wrong command line exits with 2" with scenarios {
       == refusal("a style's name can't be blank or have control characters")
   })
 }
+
+test "a style that's named with a zero-width space is refused as blank" with scenarios {
+  with_tool(() => {
+    expect run_command("--slots 5 {rivals} --style \u{200b} 9 0")
+      == refusal("a style's name can't be blank or have control characters")
+  })
+}
