@@ -32,6 +32,48 @@ test "names can be told apart in the report" {
   expect combine(two + [(each("", " ", "a\nb", "\u{1b}[2J"), 0, 0)], []) fails :unprintable_name
 }
 
+fn chars_with(properties: [Str]) -> List<Char> {
+  var chars = List<Char>()
+  for property in properties {
+    ranges = unicode.property_ranges(property) else panic("Unicode has this property")
+    for range in ranges.chunks(2) {
+      for code in range[0]..=range[1] { chars.push(Char.of(u32(code)) else panic("it's a Char")) }
+    }
+  }
+
+  chars
+}
+
+// These show nothing, or only change a letter beside them. The last is braille with no dots.
+fn blank_chars() -> List<Char> {
+  chars_with(["White_Space", "Default_Ignorable_Code_Point", "Format", "Nonspacing_Mark"])
+    + ['\u{2800}']
+}
+
+fn is_accepted(name: Str) -> Bool {
+  _ = combine([("other", 0, 0), (name, 0, 0)], []) catch :unprintable_name { return false }
+  true
+}
+
+test "a name is refused if nothing in it can be seen" {
+  for blank in blank_chars() {
+    names = ["{blank}", " {blank} ", "{blank} \u{200b}"]
+    expect names.filter(name => is_accepted(name)) == []
+  }
+}
+
+test "a name in any script is accepted, even with invisible parts" {
+  blanks = Set.of(blank_chars())
+  for c in chars_with(["Letter", "Number", "Punctuation", "Symbol"]) {
+    if unicode.char_width(c) > 0 and not blanks.has(c) { expect is_accepted("{c}") }
+  }
+
+  // Joined emoji and Persian words need invisible characters.
+  for blank in blanks {
+    expect is_accepted("{blank}a{blank}") == not blank.is_unsafe_to_print()
+  }
+}
+
 test "no belief is dropped or adjusted in silence" {
   expect combine(two, [("vidoe", 1, 1)]) fails :unknown_style("vidoe")
   expect combine(two, [("photo", 1, 1), ("photo", 2, 2)]) fails :repeated_belief("photo")
