@@ -26,8 +26,8 @@
 - Numbers are shown to four places and chances to two, with a half rounded up. A value that would
   round to nothing or to a certainty is shown as `<0.0001`, `<0.01%` or `>99.99%`. For expected
   successes, a certainty is a success in every slot, so just under 30 in 30 slots is `>29.9999`.
-- Names that differ only in case, or in spaces at their ends, are the same name. A name can't be blank
-  or have control characters.
+- Names that differ only in case, or in spaces at their ends, are the same name. A name needs a
+  character that can be seen by itself, and can't have control characters.
 - A repeated style or belief is refused, and so is a belief for a style that wasn't entered.
 - A count is a whole number up to 4,294,967,295, which is far more than could be worked out in time.
   Above 30,000 posts in all, real and imagined, a warning on standard error says that it may be slow.

@@ -88,7 +88,17 @@ pub fn combine(records: [Entry], beliefs: [Entry]) -> Styles uses nothing {
 }
 
 fn is_printable(name: Str) -> Bool {
-  not unicode.trim(name).is_empty() and not name.chars.any(c => c.is_unsafe_to_print())
+  name.chars.any(c => is_visible(c)) and not name.chars.any(c => c.is_unsafe_to_print())
+}
+
+// Unicode counts this as a symbol, but it has no dots.
+const blank_braille: Char = '\u{2800}'
+
+fn is_visible(c: Char) -> Bool {
+  unicode.char_width(c) > 0
+    and not c.is_space()
+    and not unicode.is_default_ignorable(c)
+    and c != blank_braille
 }
 
 spec fn is_same_name(a: Str, b: Str) -> Bool { unicode.name_key(a) == unicode.name_key(b) }
