@@ -58,6 +58,13 @@ pub fn Fraction.exact(self) -> Text {
 // "<0.0001" or the like of ">29.9999", so that it doesn't look certain.
 pub fn Fraction.decimal(self, most: Int) -> Text {
   proved require @numerator.value() >= 0, most >= 1
+  claim if @is_just_above_zero() {
+    result == "<0.0001"
+  } else if @is_just_below(most) {
+    result == ">{most - 1}.9999"
+  } else {
+    any count: Integer { @rounds_to(count) and result == with_point(count, 4) }
+  }
 
   match @rounded(most) {
     :just_above_zero => "<0.0001"
@@ -69,12 +76,35 @@ pub fn Fraction.decimal(self, most: Int) -> Text {
 // Writes a chance as a percentage. One that's only close to 0 or 1 doesn't look certain.
 pub fn Fraction.percent(self) -> Text {
   proved require @numerator.value() >= 0
+  claim if @is_just_above_zero() {
+    result == "<0.01%"
+  } else if @is_just_below(1) {
+    result == ">99.99%"
+  } else {
+    any count: Integer { @rounds_to(count) and result == "{with_point(count, 2)}%" }
+  }
 
   match @rounded(1) {
     :just_above_zero => "<0.01%"
     :just_below_most => ">99.99%"
     :ten_thousandths(count) => "{with_point(count, 2)}%"
   }
+}
+
+// Whether this is the nearest count of ten-thousandths, with a half going up.
+spec fn Fraction.rounds_to(self, count: Integer) -> Bool {
+  whole = @denominator.value()
+  -whole < 2 * (count.value() * whole - 10_000 * @numerator.value()) <= whole
+}
+
+// Whether it would round to 0, though it's more.
+spec fn Fraction.is_just_above_zero(self) -> Bool {
+  0 < 20_000 * @numerator.value() < @denominator.value()
+}
+
+// Whether it would round to `most`, though it's less.
+spec fn Fraction.is_just_below(self, most: Int) -> Bool {
+  0 < 20_000 * (most * @denominator.value() - @numerator.value()) <= @denominator.value()
 }
 
 type Rounded = just_above_zero | just_below_most | ten_thousandths(Integer)
@@ -86,11 +116,11 @@ fn Fraction.rounded(self, most: Int) -> Rounded {
   spec scaled = 10_000 * @numerator.value()
   spec whole = @denominator.value()
   claim match result {
-    :ten_thousandths(count) => -whole < 2 * (count.value() * whole - scaled) <= whole
+    :ten_thousandths(count) => @rounds_to(count)
       and (count.value() == 0) == (scaled == 0)
       and (count.value() != 10_000 * most or scaled >= 10_000 * most * whole)
-    :just_above_zero => 0 < 2 * scaled < whole
-    :just_below_most => 0 < 2 * (10_000 * most * whole - scaled) <= whole
+    :just_above_zero => @is_just_above_zero()
+    :just_below_most => @is_just_below(most)
   }
 
   claim never panics except ["deep recursion"]
