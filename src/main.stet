@@ -27,11 +27,16 @@ Options is cli.Cli {
 }
 
 fn main() -> u8 {
+  // It reads its options once, and exits with 2 if it can't.
+  claim cli.read<Options>.calls.size == 1
+  claim if cli.read<Options> failed { result == 2 }
+
   // If it exits with 0 after reading its options, it has printed just the report for those.
   claim if result == 0 {
     any cli.read<Options>(_, _, _, _, _) returned options {
+      slots: Slots? = if options.slots == 0 { none } else { options.slots }
       styles.combine(options.records, options.beliefs) returns entered
-        and io.printed() == report(entered, Slots.of(options.slots), options.brief).bytes
+        and io.printed() == report(entered, slots, options.brief).bytes
     }
   }
 
