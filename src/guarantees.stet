@@ -46,6 +46,39 @@ pub proof fn no_strategy_is_better(
   }
 }
 
+// Makes a best choice at every tally.
+spec fn best_strategy(beliefs: [Belief], slots: Slots, tally: Tally) -> Strategy {
+  decreases slots - posts_in(tally)
+
+  if posts_in(tally) >= slots { return :stop }
+  style = best_choice(beliefs, slots, tally)
+  :run(
+    style,
+    best_strategy(beliefs, slots, tally.after_success(style)),
+    best_strategy(beliefs, slots, tally.after_failure(style)),
+  )
+}
+
+spec fn best_choice(beliefs: [Belief], slots: Slots, tally: Tally) -> StyleIndex {
+  best = best_worth(beliefs, slots, tally)
+  if worth_if_next(beliefs, slots, tally, 0) == best { return 0 }
+  if worth_if_next(beliefs, slots, tally, 1) == best { 1 } else { 2 }
+}
+
+// The best worth isn't just a ceiling: a real strategy reaches it.
+pub proof fn best_worth_is_reached(beliefs: [Belief], slots: Slots, tally: Tally) {
+  require beliefs.size >= 2, posts_in(tally) <= slots
+  claim strategy_worth(beliefs, slots, tally, best_strategy(beliefs, slots, tally))
+    == best_worth(beliefs, slots, tally)
+  decreases slots - posts_in(tally)
+
+  if posts_in(tally) < slots {
+    style = best_choice(beliefs, slots, tally)
+    best_worth_is_reached(beliefs, slots, tally.after_success(style))
+    best_worth_is_reached(beliefs, slots, tally.after_failure(style))
+  }
+}
+
 // What some posts that are fixed in advance add, if each succeeds at its style's rate at this
 // tally.
 pub spec fn schedule_worth(
@@ -60,6 +93,36 @@ pub spec fn schedule_worth(
     + weight(beliefs, slots, tally.after_success(style))
 }
 
+// Runs the schedule's posts whatever their results are. It takes them from the end, as
+// `schedule_worth` does.
+spec fn scheduled_strategy(schedule: [StyleIndex]) -> Strategy {
+  style = schedule.last() else return :stop
+  rest = scheduled_strategy(schedule[..schedule.size - 1])
+  :run(style, rest, rest)
+}
+
+// Adding up today's rates gives what the schedule expects, over every way that it can turn out.
+pub proof fn schedule_is_valued_fairly(
+  beliefs: [Belief],
+  slots: Slots,
+  tally: Tally,
+  schedule: [StyleIndex],
+) {
+  require schedule.size == slots - posts_in(tally)
+  require every style in schedule { style < beliefs.size }
+  claim strategy_worth(beliefs, slots, tally, scheduled_strategy(schedule))
+    == weight(beliefs, slots, tally) * successes_in(tally)
+      + schedule_worth(beliefs, slots, tally, schedule)
+
+  if schedule.last() is some(style) {
+    rest = schedule[..schedule.size - 1]
+    weights_follow_beliefs(beliefs, slots, tally, style)
+    if rest.size > 0 { rates_hold_on_average(beliefs, slots, tally, style, rest) }
+    schedule_is_valued_fairly(beliefs, slots, tally.after_success(style), rest)
+    schedule_is_valued_fairly(beliefs, slots, tally.after_failure(style), rest)
+  }
+}
+
 pub proof fn no_schedule_is_better(
   beliefs: [Belief],
   slots: Slots,
@@ -72,13 +135,8 @@ pub proof fn no_schedule_is_better(
       + schedule_worth(beliefs, slots, tally, schedule)
     <= best_worth(beliefs, slots, tally)
 
-  if schedule.last() is some(style) {
-    rest = schedule[..schedule.size - 1]
-    weights_follow_beliefs(beliefs, slots, tally, style)
-    if rest.size > 0 { rates_hold_on_average(beliefs, slots, tally, style, rest) }
-    no_schedule_is_better(beliefs, slots, tally.after_success(style), rest)
-    no_schedule_is_better(beliefs, slots, tally.after_failure(style), rest)
-  }
+  schedule_is_valued_fairly(beliefs, slots, tally, schedule)
+  no_strategy_is_better(beliefs, slots, tally, scheduled_strategy(schedule))
 }
 
 // One post's result moves a rate up or down, but leaves it the same on average.
