@@ -31,4 +31,5 @@
 - A repeated style or belief is refused, and so is a belief for a style that wasn't entered.
 - A count is a whole number up to 4,294,967,295, which is far more than could be worked out in time.
   Above 30,000 posts in all, real and imagined, a warning on standard error says that it may be slow.
-- It exits with 2 for a wrong command line, and with 1 if its output couldn't be written.
+- It exits with 2 for a wrong command line, and with 1 if the report couldn't be written, or 101 if
+  `--help` couldn't. If the reader of a pipe has gone, it ends quietly with 141.

@@ -40,3 +40,11 @@ status=0
 "$PROGRAM" --slots 1 --style a 0 0 --style b 0 0 >&- 2> err || status=$?
 [ "$status" -eq 1 ] || { echo "expected exit code 1, but got $status"; exit 1; }
 grep -qF 'output was lost' err
+
+# If the reader of a pipe has gone, it ends quietly, as other commands do.
+mkfifo pipe
+exec 3<> pipe 4> pipe 3<&-
+status=0
+"$PROGRAM" --slots 1 --style a 0 0 --style b 0 0 >&4 2> err || status=$?
+[ "$status" -eq 141 ] || { echo "expected exit code 141, but got $status"; exit 1; }
+[ ! -s err ] || { echo "expected no message, but got: $(cat err)"; exit 1; }
