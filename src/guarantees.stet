@@ -178,6 +178,8 @@ pub proof fn sticking_is_no_better(beliefs: [Belief], slots: Slots, style: Style
   // Each slot adds the weight of one success, which is the rate times the certainty.
   spec won = weight(beliefs, slots, Tally {}.after_success(style))
   spec posts = belief.successes + belief.failures
+
+  // So sticking is worth `slots * won`, and like any schedule it's no better than the best.
   prove slots * won <= best_worth(beliefs, slots, Tally {})
   prove slots * belief.successes * certainty(beliefs, slots) == slots * won * posts
 }
