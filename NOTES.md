@@ -8,6 +8,13 @@
   equally likely. Halves aren't accepted, since the chance of being best wouldn't then be a fraction.
 - **Who goes first when taking turns?** The styles go in the order that they were entered, starting
   with the first. So if the slots don't divide evenly, that order can change the gain.
+- **What should happen when records are too long for exact chances?** It warns and carries on, and
+  prints nothing until it's done, though the advice alone would take about a second. Two styles with a
+  million posts each take more than three minutes, and the time grows with the square of the records.
+  It could instead refuse above a limit that the owner picks, or give the advice without the chances.
+- **Should names that only look alike be the same name?** They're taken as different, so `photo` with a
+  pasted zero-width space is a second style, whose row looks like the first's. Ignoring invisible
+  characters would refuse that, but would also take the flags of England and Scotland as one name.
 
 ## Rules that must always hold
 1. No other way of choosing my posts can expect more successes than the advice.

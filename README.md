@@ -47,16 +47,16 @@ The numbers assume that each style has its own unchanging success rate, and that
 result before you choose the next one.
 
 Three styles and thirty slots take about a second and 100 MB. Very long records make the exact chances
-slow: three styles take 3 seconds with 10,000 earlier posts each, and over a minute with 40,000 each.
+slow: three styles take 3 seconds with 10,000 earlier posts each, and about a minute with 40,000 each.
 
 ## What's proved and what's tested
 These are proved, for every input that the program accepts:
 - **What you entered.** A style's belief is its own record plus the starting belief that names it, or
   1:1 if none does. Styles are refused just when there aren't two or three, a name is unprintable or
   repeated, or a belief is repeated, has a zero or names no style.
-- **The advice.** The next post starts a plan that expects the most successes, and no other way of
-  choosing posts expects more, however it reacts to results. An exact tie goes to the style that was
-  entered first, and the others in it are named.
+- **The advice.** The next post starts a plan that expects just the successes that are reported, and no
+  other way of choosing posts expects more, however it reacts to results. An exact tie goes to the style
+  that was entered first, and the others in it are named.
 - **The comparison.** The expected successes are never below those of taking turns or of sticking with
   one style. All of those are valued correctly, from 0 up to the number of slots, and the gain is
   exactly the advice's value minus that of taking turns.
@@ -66,7 +66,8 @@ These are proved, for every input that the program accepts:
 - **Identical styles** get equal expected successes and equal chances of being best.
 - **Rounding** is to the nearest, with a half going up, but never down to nothing or up to a certainty.
   The next post is chosen before anything is rounded.
-- **The report.** Each row has its own style's name and figures, and that report is what's printed.
+- **The report.** Each row is given its own style's name and figures, there's advice whenever slots
+  remain, and that report is what's printed. Laying the rows out as a table is only tested.
 - **There's always an answer.** Given enough memory, stack and time, working out the report ends, and
   the program doesn't crash, apart from the one check below. The backward pass misses no tally.
 
@@ -79,9 +80,11 @@ The proofs stop at these, which are only tested:
 - That the share of orders is the chance that a rate is highest. That's a standard result, and the
   chances are compared with direct integration for up to several hundred posts of each style.
 - Turning the command line into names and numbers, which names count as the same or as unprintable,
-  the wording of refusals, and the warning about long records.
-- Writing an exact or a rounded value as digits, and the tables' headings and alignment. Whole reports
-  are pinned for two and three styles, with each of the three winning and with a tie.
+  the wording of refusals, and the warning about long records. Every character that Unicode counts as
+  a space or as invisible is tried as a name.
+- Putting a fraction in lowest terms, writing an exact or a rounded value as digits, the tables' headings
+  and layout, and the line that says no slots remain. Whole reports are pinned for two and three styles,
+  with each of the three winning and with a tie.
 - The full size: test/run.sh runs thirty slots, and records of up to 20,000 posts.
 
 src/plan.stet has the backward pass and src/chance.stet has the chances. The claims are at the top of
