@@ -1,4 +1,5 @@
-// Beliefs for the tests of several modules.
+// Beliefs and batch sizes for the tests of several modules.
+import ./batches { Sizes }
 import ./belief { Belief, Beliefs }
 
 // The range is narrow, so that styles often tie and slow models stay quick.
@@ -13,3 +14,7 @@ pub fn SmallBeliefs.beliefs(self) -> Beliefs {
 pub fn beliefs_of(counts: [(Int, Int)]) -> Beliefs {
   counts.map(((successes, failures)) => Belief { successes, failures })
 }
+
+pub data SmallSizes { first: SmallCount, later: List<SmallCount> }
+
+pub fn SmallSizes.sizes(self) -> Sizes { ([@first] + @later).map(size => size) }

@@ -92,9 +92,9 @@ fn worth_of_running(next: Layer, tally: Tally, style: StyleIndex) -> Integer {
 }
 
 // A tally's weight has a factor for each style, which is `factors[style][successes][failures]`.
-type Weights { factors: List<List<List<Integer>>> }
+pub type Weights { factors: List<List<List<Integer>>> }
 
-spec fn Weights.are_for(self, beliefs: [Belief], slots: Slots) -> Bool {
+pub spec fn Weights.are_for(self, beliefs: [Belief], slots: Slots) -> Bool {
   @factors.size == beliefs.size and every style, rows in @factors {
     rows.size == slots + 1 and every successes, row in rows {
       row.size == slots - successes + 1 and every failures, factor in row {
@@ -104,7 +104,7 @@ spec fn Weights.are_for(self, beliefs: [Belief], slots: Slots) -> Bool {
   }
 }
 
-fn Weights.new(beliefs: Beliefs, slots: Slots) -> Weights {
+pub fn Weights.new(beliefs: Beliefs, slots: Slots) -> Weights {
   claim result.are_for(beliefs, slots)
 
   Weights {
@@ -114,7 +114,7 @@ fn Weights.new(beliefs: Beliefs, slots: Slots) -> Weights {
   }
 }
 
-fn Weights.of(self, tally: Tally) -> Integer {
+pub fn Weights.of(self, tally: Tally) -> Integer {
   of_two = @factor(tally, 0).mul(@factor(tally, 1))
   if @factors.size < 3 { of_two } else { of_two.mul(@factor(tally, 2)) }
 }
