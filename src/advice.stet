@@ -119,7 +119,7 @@ pub fn Advice.is_best(self, style: Size) -> Bool {
   @values_if_next[style].compare(@expected()) == 0
 }
 
-fn first_highest(values: [Fraction]) -> Size {
+pub fn first_highest(values: [Fraction]) -> Size {
   require values.size > 0
   proved require every value in values {
     value.denominator.value() == values[0].denominator.value()
