@@ -1,6 +1,7 @@
 import cli
 import io
 import system
+import ./batches { parse_sizes }
 import ./fraction { divide_exactly }
 import ./report { report }
 import ./styles { Entry }
@@ -11,17 +12,27 @@ const quick_posts = 30_000
 
 type SlotsLeft = Int where 0 <= it <= max_slots, "has to be from 0 to 30"
 
+type SizesText = Text
+  where parse_sizes(it) is not none,
+    "has to be whole numbers from 1 to 30, joined by commas with no spaces"
+
 // Says which of two or three styles to post next, so as to expect the most successes.
 // For example: nextpost --slots 20 --style photo 3 1 --style video 1 2
+// If you schedule several posts before you see their results, add --batch to split each batch
+// among the styles. The last size repeats and the final batch shrinks to fit, so 15 slots with
+// --batch 3,5 are 3, 5, 5, 2. After a batch, run it again with its results added to each --style,
+// its posts taken off --slots, and the sizes of the batches that are left: --slots 12 --batch 5
 data Options {
   slots: SlotsLeft,      // how many posts remain, from 0 to 30
   records: List<Entry>,  // a style and its results so far (give two or three)
   beliefs: List<Entry>,  // a style's starting belief, as imagined results (default: 1 1)
+  batch: SizesText?,     // how many posts are in each batch, from 1 to 30, as in 5 or 3,5
   brief: Bool,           // leave out the exact fractions
 }
 
 Options is cli.Cli {
   slots as "--slots N",
+  batch as "--batch SIZES",
   records as "--style NAME SUCCESSES FAILURES",
   beliefs as "--belief NAME SUCCESSES FAILURES"
 }
@@ -35,8 +46,9 @@ fn main() -> u8 {
   claim if result == 0 {
     any cli.read<Options>(_, _, _, _, _) returned options {
       slots: Slots? = if options.slots == 0 { none } else { options.slots }
+      sizes = if options.batch is some(text) { parse_sizes(text) } else { none }
       styles.combine(options.records, options.beliefs) returns entered
-        and io.printed() == report(entered, slots, options.brief).bytes
+        and io.printed() == report(entered, slots, sizes, options.brief).bytes
     }
   }
 
@@ -61,7 +73,8 @@ fn main() -> u8 {
     io.print_error("nextpost: exact chances for so many posts may take a long time")
   }
 
-  text = report(entered, Slots.of(options.slots), options.brief)
+  sizes = if options.batch is some(given) { parse_sizes(given) } else { none }
+  text = report(entered, Slots.of(options.slots), sizes, options.brief)
   io.with_stdout(add => add(text)) catch e { return io.report(1, "nextpost: output was lost: {e}") }
 
   0

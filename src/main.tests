@@ -289,3 +289,261 @@ test "a style that's named with a zero-width space is refused as blank" with sce
       == refusal("a style's name can't be blank or have control characters")
   })
 }
+
+test "the whole report in batches, when every split ties" with scenarios {
+  expected = """
+    Run next: 2 x photo (exactly tied with 2 other splits)
+    Batches: 2, 2
+
+    Style  Successes  Failures  Belief  Chance best  Expected if next
+    photo          0         0     1:1       50.00%            2.1667
+    video          0         0     1:1       50.00%            2.1667
+
+    Best splits of the next batch
+      2 x photo             2.1667
+      1 x photo, 1 x video  2.1667
+      2 x video             2.1667
+
+    Expected successes in 4 slots
+      following the advice  2.1667
+      taking turns          2.0000
+      sticking with photo   2.0000
+      sticking with video   2.0000
+    Gain over taking turns  0.1667
+    Cost of batching        0.1111
+
+    Exact values
+      chance that photo is best: 1/2
+      chance that video is best: 1/2
+      expected successes: 13/6
+      gain over taking turns: 1/6
+      cost of batching: 1/9
+
+    """
+  arguments = "--slots 4 --batch 2 --style photo 0 0 --style video 0 0"
+  with_tool(() => {
+    expect run_command(arguments) == CommandResult { stdout: expected }
+  })
+}
+
+test "the whole report in batches, for thirty slots in fives" with scenarios {
+  expected = """
+    Run next: 3 x photo, 2 x video (exactly tied with 1 other split)
+    Batches: 5, 5, 5, 5, 5, 5
+
+    Style  Successes  Failures  Belief  Chance best  Expected if next
+    photo          0         0     1:1       50.00%           18.5189
+    video          0         0     1:1       50.00%           18.5189
+
+    Best splits of the next batch
+      3 x photo, 2 x video  18.5189
+      2 x photo, 3 x video  18.5189
+      4 x photo, 1 x video  18.4768
+      1 x photo, 4 x video  18.4768
+      5 x photo             18.3691
+
+    Expected successes in 30 slots
+      following the advice  18.5189
+      taking turns          15.0000
+      sticking with photo   15.0000
+      sticking with video   15.0000
+    Gain over taking turns   3.5189
+    Cost of batching         0.4009
+
+    """
+  arguments = "--slots 30 --batch 5 --style photo 0 0 --style video 0 0 --brief"
+  with_tool(() => {
+    expect run_command(arguments) == CommandResult { stdout: expected }
+  })
+}
+
+test "the whole report in batches of different sizes" with scenarios {
+  expected = """
+    Run next: 2 x photo, 1 x poll
+    Batches: 3, 5, 5, 2
+
+    Style  Successes  Failures  Belief  Chance best  Expected if next
+    photo          3         2     1:1       38.10%            9.4096
+    video          1         1     1:1       27.38%            9.3875
+    poll           0         0     1:1       34.52%            9.4096
+
+    Best splits of the next batch
+      2 x photo, 1 x poll             9.4096
+      1 x photo, 2 x poll             9.3877
+      1 x photo, 1 x video, 1 x poll  9.3875
+      1 x video, 2 x poll             9.3792
+      2 x video, 1 x poll             9.3599
+
+    Expected successes in 15 slots
+      following the advice  9.4096
+      taking turns          7.8571
+      sticking with photo   8.5714
+      sticking with video   7.5000
+      sticking with poll    7.5000
+    Gain over taking turns  1.5525
+    Cost of batching        0.3111
+
+    Exact values
+      chance that photo is best: 8/21
+      chance that video is best: 23/84
+      chance that poll is best: 29/84
+      expected successes: 1771015523603/188212784760
+      gain over taking turns: 292200786203/188212784760
+      cost of batching: 36600887584/117632990475
+
+    """
+  arguments = "--slots 15 --batch 3,5 --style photo 3 2 --style video 1 1 --style poll 0 0"
+  with_tool(() => {
+    expect run_command(arguments) == CommandResult { stdout: expected }
+  })
+}
+
+test "the whole report in batches, when a style's best split is the fifth" with scenarios {
+  expected = """
+    Run next: 5 x photo
+    Batches: 5, 5, 5
+
+    Style  Successes  Failures  Belief  Chance best  Expected if next
+    photo          3         1     1:1       58.73%           10.1528
+    video          1         2     1:1       10.48%            9.8828
+    poll           0         0     1:1       30.79%           10.1500
+
+    Best splits of the next batch
+      5 x photo             10.1528
+      4 x photo, 1 x poll   10.1500
+      3 x photo, 2 x poll   10.0441
+      2 x photo, 3 x poll    9.9166
+      4 x photo, 1 x video   9.8828
+
+    Expected successes in 15 slots
+      following the advice  10.1528
+      taking turns           7.8333
+      sticking with photo   10.0000
+      sticking with video    6.0000
+      sticking with poll     7.5000
+    Gain over taking turns   2.3195
+    Cost of batching         0.2526
+
+    """
+  arguments = "--slots 15 --batch 5 --style photo 3 1 --style video 1 2 --style poll 0 0 --brief"
+  with_tool(() => {
+    expect run_command(arguments) == CommandResult { stdout: expected }
+  })
+}
+
+test "the whole report in one batch that shrinks to fit" with scenarios {
+  expected = """
+    Run next: 4 x video (exactly tied with 4 other splits)
+    Batches: 4
+
+    Style  Successes  Failures  Belief  Chance best  Expected if next
+    photo          1         2     1:1       11.52%            2.2000
+    video          2         1     1:1       44.24%            2.4000
+    poll           2         1     1:1       44.24%            2.4000
+
+    Best splits of the next batch
+      4 x video            2.4000
+      3 x video, 1 x poll  2.4000
+      2 x video, 2 x poll  2.4000
+      1 x video, 3 x poll  2.4000
+      4 x poll             2.4000
+
+    Expected successes in 4 slots
+      following the advice  2.4000
+      taking turns          2.0000
+      sticking with photo   1.6000
+      sticking with video   2.4000
+      sticking with poll    2.4000
+    Gain over taking turns  0.4000
+    Cost of batching        0.1429
+
+    Exact values
+      chance that photo is best: 19/165
+      chance that video is best: 73/165
+      chance that poll is best: 73/165
+      expected successes: 12/5
+      gain over taking turns: 2/5
+      cost of batching: 1/7
+
+    """
+  arguments = "--slots 4 --batch 7,2 --style photo 1 2 --style video 2 1 --style poll 2 1"
+  with_tool(() => {
+    expect run_command(arguments) == CommandResult { stdout: expected }
+  })
+}
+
+test "the whole report in batches of one" with scenarios {
+  expected = """
+    Run next: 1 x video
+    Batches: 1, 1, 1, 1, 1, 1
+
+    Style  Successes  Failures  Belief  Chance best  Expected if next
+    photo          5         4     1:1       56.29%            3.3859
+    video          0         0     2:2       43.71%            3.4104
+
+    Best splits of the next batch
+      1 x video  3.4104
+      1 x photo  3.3859
+
+    Expected successes in 6 slots
+      following the advice  3.4104
+      taking turns          3.1364
+      sticking with photo   3.2727
+      sticking with video   3.0000
+    Gain over taking turns  0.2740
+    Cost of batching        0.0000
+
+    Exact values
+      chance that photo is best: 161/286
+      chance that video is best: 125/286
+      expected successes: 1313/385
+      gain over taking turns: 211/770
+      cost of batching: 0
+
+    """
+  arguments = "--slots 6 --batch 1 --style photo 5 4 --style video 0 0 --belief video 2 2"
+  with_tool(() => {
+    expect run_command(arguments) == CommandResult { stdout: expected }
+  })
+}
+
+test "with no slots left, a valid --batch changes nothing" with scenarios {
+  expected = """
+    No slots remain, so there's no next post.
+
+    Style  Successes  Failures  Belief  Chance best
+    photo          1         2     1:1       40.00%
+    video          0         0     1:1       60.00%
+
+    Exact values
+      chance that photo is best: 2/5
+      chance that video is best: 3/5
+
+    """
+  with_tool(() => {
+    expect run_command("--slots 0 --batch 5 --style photo 1 2 --style video 0 0")
+      == CommandResult { stdout: expected }
+  })
+}
+
+test "ties between splits are counted, even beyond the five that are listed" with scenarios {
+  with_tool(() => {
+    expect first_line("--slots 6 --batch 6 --style a 0 0 --style b 0 0 --style c 0 0")
+      == "Run next: 6 x a (exactly tied with 27 other splits)"
+  })
+}
+
+test "a wrong --batch exits with 2, and is named" with scenarios {
+  wrong = refusal("--batch: has to be whole numbers from 1 to 30, joined by commas with no spaces")
+  with_tool(() => {
+    for sizes in [
+      "5,0", "5,31", "0", "31", "-1", "2.5", "five", "5,", ",5", "3,,5", "'3, 5'", "''",
+    ] {
+      expect run_command("--slots 5 --batch {sizes} --style photo 1 2 --style video 0 0") == wrong
+      expect run_command("--slots 0 --batch {sizes} {rivals}") == wrong
+    }
+
+    expect run_command("--slots 5 --batch 2 --batch 2 {rivals}")
+      == refusal("--batch was given twice")
+  })
+}

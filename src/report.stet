@@ -1,17 +1,25 @@
 // Words the answer. Nothing is rounded before it gets here.
 import unicode
 import ./advice { Advice, advise }
+import ./batch_advice { BatchAdvice, advise_in_batches }
+import ./batches { Sizes }
 import ./chance { chances_of_being_best }
 import ./fraction { Fraction, divide_exactly }
+import ./split { Split }
 import ./styles { Styles, beliefs_of }
 import ./tally { Slots }
 
+const listed_splits = 5
+
 // With no slots left there's nothing to advise, but there are still the chances to report.
 // It uses no ports, so no clock, file or random number can sway the advice.
-pub fn report(styles: Styles, slots: Slots?, is_brief: Bool) -> Text uses nothing {
+pub fn report(styles: Styles, slots: Slots?, sizes: Sizes?, is_brief: Bool) -> Text uses nothing {
   // Every section is given these styles' own chances and advice.
   spec own_chances = chances_of_being_best(beliefs_of(styles))
-  claim if slots is some(count) {
+  claim if slots is some(count) and sizes is some(given) {
+    own_advice = advise_in_batches(beliefs_of(styles), count, given)
+    result == batch_report(styles, own_chances, own_advice, count, is_brief)
+  } else if slots is some(count) {
     own_advice = advise(beliefs_of(styles), count)
     result
       == headline(styles, own_advice)
@@ -36,6 +44,10 @@ pub fn report(styles: Styles, slots: Slots?, is_brief: Bool) -> Text uses nothin
 
   beliefs = beliefs_of(styles)
   chances = chances_of_being_best(beliefs)
+  if slots is some(count) and sizes is some(given) {
+    return batch_report(styles, chances, advise_in_batches(beliefs, count, given), count, is_brief)
+  }
+
   advice = slots.map(count => advise(beliefs, count))
 
   var text = headline(styles, advice) + "\n" + aligned(style_rows(styles, chances, advice, slots))
@@ -199,6 +211,52 @@ fn exact_values(styles: Styles, chances: [Fraction], advice: Advice?) -> Text {
   if advice is some(given) {
     text.add("  expected successes: {given.expected().exact()}\n")
     text.add("  gain over taking turns: {given.gain_over_taking_turns().exact()}\n")
+  }
+
+  text
+}
+
+fn batch_report(
+  styles: Styles,
+  chances: [Fraction],
+  advice: BatchAdvice,
+  slots: Slots,
+  is_brief: Bool,
+) -> Text {
+  var comparison = comparison_rows(styles, advice.by_style, slots)
+  comparison.push(["Cost of batching", advice.cost.decimal(slots)])
+
+  var text = batch_headline(styles, advice)
+  text.add("Batches: {advice.batches.map(size => "{size}").join(", ")}\n")
+  text.add("\n" + aligned(style_rows(styles, chances, advice.by_style, slots)))
+  text.add("\nBest splits of the next batch\n" + aligned(split_rows(styles, advice, slots)))
+  text.add("\n" + comparison_title(slots) + aligned(comparison))
+  if not is_brief {
+    text.add("\n" + exact_values(styles, chances, advice.by_style))
+    text.add("  cost of batching: {advice.cost.exact()}\n")
+  }
+
+  text
+}
+
+fn batch_headline(styles: Styles, advice: BatchAdvice) -> Text {
+  others = advice.ties().with_noun("other split", "other splits")
+  tie = if advice.ties() == 0 { "" } else { " (exactly tied with {others})" }
+  "Run next: {shares(styles, advice.ranking[0].split)}{tie}\n"
+}
+
+fn split_rows(styles: Styles, advice: BatchAdvice, slots: Slots) -> List<List<Text>> {
+  advice.ranking.first_items(listed_splits)
+    .map(each => ["  {shares(styles, each.split)}", each.value.decimal(slots)])
+}
+
+// Writes a split as in "2 x photo, 1 x poll".
+fn shares(styles: Styles, split: Split) -> Text {
+  var text = ""
+  for at, style in styles {
+    if split.posts[at] == 0 { continue }
+    if not text.is_empty() { text.add(", ") }
+    text.add("{split.posts[at]} x {style.name}")
   }
 
   text
