@@ -64,7 +64,14 @@ fn main() -> u8 {
   // Nothing on the way to the report can crash. `report` says why it has these two exceptions.
   claim never panics except ["deep recursion", divide_exactly]
 
-  options = cli.read<Options>("nextpost", reject_repeats: true) catch e { return cli.report(e) }
+  options = cli.read<Options>("nextpost", reject_repeats: true) catch e {
+    if e.reason is :no_operands and has_word_after_sizes(Env.args()) {
+      return cli.report(cli.invalid("nextpost", "--batch: join the sizes by commas with no spaces"))
+    }
+
+    return cli.report(e)
+  }
+
   entered = styles.combine(options.records, options.beliefs) catch problem {
     return cli.report(cli.invalid("nextpost", system.unquoted_line(problem.message())))
   }
@@ -78,4 +85,15 @@ fn main() -> u8 {
   io.with_stdout(add => add(text)) catch e { return io.report(1, "nextpost: output was lost: {e}") }
 
   0
+}
+
+// A shell cuts `--batch 3, 5` in two, and cli's refusal of the stray 5 wouldn't name the option.
+fn has_word_after_sizes(arguments: [system.Setting]) -> Bool {
+  for at, word in arguments {
+    if word.starts_with("-") { continue }
+    if at >= 1 and arguments[at - 1].starts_with("--batch=") { return true }
+    if at >= 2 and arguments[at - 2] == "--batch" { return true }
+  }
+
+  false
 }

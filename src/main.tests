@@ -547,3 +547,15 @@ test "a wrong --batch exits with 2, and is named" with scenarios {
       == refusal("--batch was given twice")
   })
 }
+
+test "sizes that a shell cut in two are refused, and --batch is named" with scenarios {
+  wrong = refusal("--batch: join the sizes by commas with no spaces")
+  with_tool(() => {
+    for batch in ["--batch 3, 5", "--batch 3 5", "--batch 3 ,5", "--batch=3, 5"] {
+      expect run_command("--slots 9 {batch} {rivals}") == wrong
+      expect run_command("--slots 9 {rivals} {batch}") == wrong
+    }
+
+    expect run_command("--batch 3 --slots 9 5 {rivals}") == refusal("it doesn't take any operands")
+  })
+}
