@@ -17,6 +17,29 @@ expect_line '  expected successes: 12128710663739084716019/571302017384511853440
 expect_line 'Run next: a (exactly tied with b)'
 expect_line '  expected successes: 14040360672696643/742096122768000'
 
+# Batches have to answer within 20 seconds, whatever their sizes, and long ones are the slowest.
+# These values were worked out separately, by summing over each batch's results in Python's fractions.
+in_batches() {
+  timeout 20 "$PROGRAM" --slots 30 --batch "$1" --style photo 3 1 --style video 1 2 --style poll 0 0 > out
+}
+
+in_batches 15
+expect_line 'Run next: 14 x photo, 1 x poll'
+expect_line '  expected successes: 9265/456'
+
+in_batches 30
+expect_line 'Run next: 30 x photo'
+expect_line '  expected successes: 20'
+
+in_batches 1,28,1
+expect_line 'Run next: 1 x photo'
+expect_line '  expected successes: 81907/4092'
+
+in_batches 1
+expect_line 'Run next: 1 x poll'
+expect_line '  expected successes: 12128710663739084716019/571302017384511853440'
+expect_line '  cost of batching: 0'
+
 # Long records: thirty more posts can't close this gap, so the best plan is to stick with b.
 "$PROGRAM" --slots 30 --style a 99 899 --style b 499 499 --style c 299 699 > out
 expect_line 'Run next: b'
