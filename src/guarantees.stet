@@ -95,7 +95,7 @@ pub spec fn schedule_worth(
 
 // Runs the schedule's posts whatever their results are. It takes them from the end, as
 // `schedule_worth` does.
-spec fn scheduled_strategy(schedule: [StyleIndex]) -> Strategy {
+pub spec fn scheduled_strategy(schedule: [StyleIndex]) -> Strategy {
   style = schedule.last() else return :stop
   rest = scheduled_strategy(schedule[..schedule.size - 1])
   :run(style, rest, rest)
@@ -184,7 +184,7 @@ pub proof fn sticking_is_no_better(beliefs: [Belief], slots: Slots, style: Style
   prove slots * belief.successes * certainty(beliefs, slots) == slots * won * posts
 }
 
-proof fn worth_of_one_style(
+pub proof fn worth_of_one_style(
   beliefs: [Belief],
   slots: Slots,
   style: StyleIndex,
