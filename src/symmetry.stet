@@ -1,6 +1,11 @@
 // Why styles with the same belief get the same value. These are only proofs.
+import ./batch_expectation {
+  any_post_can_go_first, batched_worth, best_split, best_split_fills, no_split_is_better,
+  split_worth,
+}
 import ./belief { Beliefs }
 import ./expectation { best_worth, posts_in, successes_in, weight, worth_if_next }
+import ./split { Split }
 import ./tally { Slots, StyleIndex, Tally }
 
 pub proof fn twins_are_worth_the_same(
@@ -95,4 +100,106 @@ proof fn mirrored_choices_agree(
     tally.after_failure(style),
     mirror.after_failure(other),
   )
+}
+
+// The same split, with the shares of styles a and b exchanged.
+pub spec fn swap_shares(split: Split, a: StyleIndex, b: StyleIndex) -> Split {
+  var other = split
+  other.posts[a] = split.posts[b]
+  other.posts[b] = split.posts[a]
+  other
+}
+
+pub proof fn twins_can_swap_shares(
+  beliefs: Beliefs,
+  slots: Slots,
+  a: StyleIndex,
+  b: StyleIndex,
+  split: Split,
+  later: [Slots],
+) {
+  require a < beliefs.size, b < beliefs.size, beliefs[a] == beliefs[b]
+  require split.size() + later.sum() == slots
+  claim split_worth(beliefs, slots, Tally {}, split, later)
+    == split_worth(beliefs, slots, Tally {}, swap_shares(split, a, b), later)
+
+  mirrored_splits_agree(beliefs, slots, a, b, Tally {}, Tally {}, split, later)
+}
+
+proof fn mirrored_splits_agree(
+  beliefs: Beliefs,
+  slots: Slots,
+  a: StyleIndex,
+  b: StyleIndex,
+  tally: Tally,
+  mirror: Tally,
+  split: Split,
+  later: [Slots],
+) {
+  require a < beliefs.size, b < beliefs.size, beliefs[a] == beliefs[b]
+  require are_mirrored(tally, mirror, a, b), posts_in(tally) + split.size() + later.sum() == slots
+
+  spec other_split = swap_shares(split, a, b)
+  claim split_worth(beliefs, slots, tally, split, later)
+    == split_worth(beliefs, slots, mirror, other_split, later)
+
+  decreases (later.size, 1 + split.size())
+
+  mirrored_totals_agree(beliefs, slots, a, b, tally, mirror)
+  prove other_split.size() == split.size()
+  if split.size() == 0 {
+    mirror_is_no_worse(beliefs, slots, a, b, tally, mirror, later)
+    mirror_is_no_worse(beliefs, slots, a, b, mirror, tally, later)
+  } else {
+    style = split.first_style()
+    other = swapped(style, a, b)
+    rest = split.without_post(style)
+    any_post_can_go_first(beliefs, slots, mirror, other_split, later, other)
+    prove swap_shares(rest, a, b) == other_split.without_post(other)
+    mirrored_splits_agree(
+      beliefs,
+      slots,
+      a,
+      b,
+      tally.after_success(style),
+      mirror.after_success(other),
+      rest,
+      later,
+    )
+    mirrored_splits_agree(
+      beliefs,
+      slots,
+      a,
+      b,
+      tally.after_failure(style),
+      mirror.after_failure(other),
+      rest,
+      later,
+    )
+  }
+}
+
+// The mirror can run the tally's best split, with the shares swapped.
+proof fn mirror_is_no_worse(
+  beliefs: Beliefs,
+  slots: Slots,
+  a: StyleIndex,
+  b: StyleIndex,
+  tally: Tally,
+  mirror: Tally,
+  batches: [Slots],
+) {
+  require a < beliefs.size, b < beliefs.size, beliefs[a] == beliefs[b]
+  require are_mirrored(tally, mirror, a, b), posts_in(tally) + batches.sum() == slots
+  claim batched_worth(beliefs, slots, tally, batches)
+    <= batched_worth(beliefs, slots, mirror, batches)
+  decreases (batches.size, 0)
+
+  mirrored_totals_agree(beliefs, slots, a, b, tally, mirror)
+  if batches.size > 0 {
+    best = best_split(beliefs, slots, tally, Split {}, batches[0], batches[1..])
+    best_split_fills(beliefs, slots, tally, Split {}, batches[0], batches[1..])
+    mirrored_splits_agree(beliefs, slots, a, b, tally, mirror, best, batches[1..])
+    no_split_is_better(beliefs, slots, mirror, swap_shares(best, a, b), batches)
+  }
 }
