@@ -139,7 +139,7 @@ pub fn first_highest(values: [Fraction]) -> Size {
   highest
 }
 
-fn turns(style_count: Size, slots: Slots) -> List<StyleIndex> {
+pub fn turns(style_count: Size, slots: Slots) -> List<StyleIndex> {
   require 1 <= style_count <= 3
   claim result.size == slots and every slot, style in result { style == slot % style_count }
 

@@ -1,10 +1,24 @@
-// Ranks the splits of the next batch, and sets the best one beside the advice without batches.
-import ./advice { Advice, advise, first_highest }
-import ./batch_plan { SplitValue, values_of_splits }
+// Picks the next batch's split, and sets it beside the advice without batches.
+import ./advice { Advice, advise, first_highest, turns }
+import ./batch_expectation { batched_worth }
+import ./batch_guarantees {
+  batching_never_gains, no_schedule_beats_batches, sticking_never_beats_batches,
+}
+import ./batch_plan { SplitValue }
 import ./batches { Sizes, cut_into_batches }
 import ./belief { Beliefs }
+import ./expectation { best_worth, certainty }
 import ./fraction { Fraction }
-import ./tally { Slots, StyleIndex }
+import ./guarantees {
+  difference_of_worths, order_by_equal_fraction, order_of_worths, schedule_worth,
+}
+import ./ranking {
+  best_with, best_with_twin_is_no_worse, can_swap, is_best_with, is_ranking, rank_splits,
+  single_posts_keep_their_values, splits_are_within_slots, top_split_is_best, twins_rank_alike,
+}
+import ./split { Split }
+import ./symmetry { swap_shares }
+import ./tally { Slots, Tally }
 
 pub data BatchAdvice {
   batches: List<Slots>,
@@ -14,30 +28,188 @@ pub data BatchAdvice {
 } where ranking.size > 0
 
 pub fn advise_in_batches(beliefs: Beliefs, slots: Slots, sizes: Sizes) -> BatchAdvice {
+  spec whole = certainty(beliefs, slots)
+  spec without_batches = advise(beliefs, slots)
+  claim result.batches == cut_into_batches(slots, sizes)
+  claim result.by_style.values_if_next.size == beliefs.size
+
+  // There's always an answer, given enough memory and stack.
+  claim never panics except ["deep recursion"]
+  claim terminates
+
+  // Every split is ranked, with its own value. `split_worth_is_reached` says that a real plan
+  // reaches that value, and `no_batched_strategy_is_better` that nothing beats the top one.
+  claim is_ranking(result.ranking, beliefs, slots, result.batches)
+  claim result.ranking[0].value.equals(
+    batched_worth(beliefs, slots, Tally {}, result.batches),
+    whole,
+  )
+
+  // The advice expects the top split's value, and each style that of its best split.
+  claim result.by_style.expected().is_equal_to(result.ranking[0].value)
+  claim every style, value in result.by_style.values_if_next {
+    is_best_with(value, result.ranking, style)
+  }
+
+  // The simple ways are valued as before. The advice is never below them, or above single posts.
+  claim result.by_style.taking_turns == without_batches.taking_turns
+  claim result.by_style.sticking == without_batches.sticking
+  claim result.by_style.expected().is_at_least(result.by_style.taking_turns)
+  claim every value in result.by_style.sticking { result.by_style.expected().is_at_least(value) }
+  claim without_batches.expected().is_at_least(result.by_style.expected())
+
+  // The cost is exactly what single posts expect beyond the batches.
+  claim result.cost.equals(
+    best_worth(beliefs, slots, Tally {}) - batched_worth(beliefs, slots, Tally {}, result.batches),
+    whole,
+  )
+
+  // Nothing expects fewer successes than none, or more than there are slots.
+  claim every each in result.ranking { each.value.is_within(slots) }
+  claim every value in result.by_style.values_if_next { value.is_within(slots) }
+  claim every value in result.by_style.sticking { value.is_within(slots) }
+  claim result.by_style.taking_turns.is_within(slots) and result.cost.numerator.value() >= 0
+
+  // Styles with the same belief get the same values, and can swap their shares of any split.
+  claim every a in 0..beliefs.size {
+    every b in 0..beliefs.size {
+      if beliefs[a] == beliefs[b] {
+        result.by_style.values_if_next[a].is_equal_to(result.by_style.values_if_next[b])
+          and can_swap(result.ranking, a, b)
+      }
+    }
+  }
+
+  // With batches of one, each style has the same value as without batches.
+  claim if every size in sizes { size == 1 } {
+    every style, value in result.by_style.values_if_next {
+      value.is_equal_to(without_batches.values_if_next[style])
+    }
+  }
+
   unbatched = advise(beliefs, slots)
   batches = cut_into_batches(slots, sizes)
-  var ranking = values_of_splits(beliefs, slots, batches)
-  ranking.sort_with((a, b) => ranks_above(a, b))
+  ranking = rank_splits(beliefs, slots, batches)
+  by_style = advice_by_style(beliefs, slots, batches, ranking, unbatched)
 
-  values_if_next = List.filled_by(beliefs.size, style => best_with(ranking, style))
-  by_style = Advice { ..unbatched, next: first_highest(values_if_next), values_if_next }
+  spec best = batched_worth(beliefs, slots, Tally {}, batches)
+  spec best_unbatched = best_worth(beliefs, slots, Tally {})
+  proof top_split_is_best(ranking, beliefs, slots, batches)
+  proof splits_are_within_slots(ranking, beliefs, slots, batches)
+  prove by_style.expected().numerator.value() == best
+    and by_style.expected().denominator.value() == whole
+  prove 0 <= best <= best_unbatched by { batching_never_gains(beliefs, slots, Tally {}, batches) }
+  proof difference_of_worths(unbatched.expected(), by_style.expected(), best_unbatched, best, whole)
+  prove unbatched.expected().is_at_least(by_style.expected()) by {
+    order_of_worths(unbatched.expected(), by_style.expected(), best_unbatched, best, whole)
+  }
+
+  prove by_style.expected().is_at_least(unbatched.taking_turns) by {
+    schedule = turns(beliefs.size, slots)
+    no_schedule_beats_batches(beliefs, slots, batches, schedule)
+    order_of_worths(
+      by_style.expected(),
+      unbatched.taking_turns,
+      best,
+      schedule_worth(beliefs, slots, Tally {}, schedule),
+      whole,
+    )
+  }
+
+  prove every style, value in unbatched.sticking { by_style.expected().is_at_least(value) } by {
+    sticking_never_beats_batches(beliefs, slots, batches, style)
+    order_by_equal_fraction(
+      by_style.expected(),
+      value,
+      slots * beliefs[style].successes,
+      beliefs[style].successes + beliefs[style].failures,
+    )
+  }
+
+  prove every a in 0..beliefs.size {
+    every b in 0..beliefs.size {
+      if beliefs[a] == beliefs[b] {
+        by_style.values_if_next[a].is_equal_to(by_style.values_if_next[b])
+          and can_swap(ranking, a, b)
+      }
+    }
+  } by {
+    twins_rank_alike(ranking, beliefs, slots, batches, a, b)
+    twins_rank_alike(ranking, beliefs, slots, batches, b, a)
+    best_with_twin_is_no_worse(
+      ranking,
+      a,
+      b,
+      by_style.values_if_next[a],
+      by_style.values_if_next[b],
+    )
+    best_with_twin_is_no_worse(
+      ranking,
+      b,
+      a,
+      by_style.values_if_next[b],
+      by_style.values_if_next[a],
+    )
+  }
+
+  prove if every size in sizes { size == 1 } {
+    every style, value in by_style.values_if_next {
+      value.is_equal_to(unbatched.values_if_next[style])
+    }
+  } by {
+    prove every size in batches { size == 1 }
+    prove every style, value in by_style.values_if_next {
+      value.is_equal_to(unbatched.values_if_next[style])
+    } by {
+      single_posts_keep_their_values(ranking, beliefs, slots, batches, style, value)
+    }
+  }
+
   BatchAdvice { batches, ranking, by_style, cost: unbatched.expected().sub(by_style.expected()) }
 }
 
 // How many other splits are exactly as good as the top one.
 pub fn BatchAdvice.ties(self) -> Int {
+  claim result == @ranking[1..].count(other => other.value.is_equal_to(@ranking[0].value))
+
   @ranking[1..].count(other => other.value.compare(@ranking[0].value) == 0)
 }
 
-// In a tie, more posts for the first style rank higher, and then more for the second.
-fn ranks_above(a: SplitValue, b: SplitValue) -> Bool {
-  order = a.value.compare(b.value)
-  if order != 0 { return order > 0 }
-  (a.split.posts[0], a.split.posts[1]) > (b.split.posts[0], b.split.posts[1])
-}
+fn advice_by_style(
+  beliefs: Beliefs,
+  slots: Slots,
+  batches: [Slots],
+  ranking: [SplitValue],
+  unbatched: Advice,
+) -> Advice {
+  proved require is_ranking(ranking, beliefs, slots, batches)
+    and unbatched.sticking.size == beliefs.size
+  claim result.values_if_next.size == beliefs.size
+  claim result.taking_turns == unbatched.taking_turns and result.sticking == unbatched.sticking
+  claim every style, value in result.values_if_next {
+    is_best_with(value, ranking, style) and value.denominator.value() == certainty(beliefs, slots)
+  }
 
-fn best_with(ranking: [SplitValue], style: StyleIndex) -> Fraction {
-  best = ranking.first_where(each => each.split.posts[style] > 0)
-    else panic("some split gives the style a post")
-  best.value
+  claim result.expected().numerator.value() == ranking[0].value.numerator.value()
+
+  var values_if_next = List<Fraction>()
+  for style in 0..beliefs.size {
+    prove any each in ranking { each.split.posts[style] > 0 } by {
+      alone = swap_shares(Split { posts: [u8(batches[0]), 0, 0] }, 0, style)
+      prove alone.fills(batches[0], beliefs.size) and alone.posts[style] > 0
+    }
+
+    values_if_next.push(best_with(ranking, style))
+  }
+
+  // The top split gives some style a post, so it's that style's best.
+  spec in_top = ranking[0].split.first_style()
+  prove ranking[0].split.posts[in_top] > 0 and in_top < beliefs.size
+  prove every each in ranking {
+    each.value.numerator.value() <= ranking[0].value.numerator.value()
+  }
+
+  prove is_best_with(values_if_next[in_top], ranking, in_top)
+  prove values_if_next[in_top].numerator.value() == ranking[0].value.numerator.value()
+  Advice { ..unbatched, next: first_highest(values_if_next), values_if_next }
 }

@@ -46,8 +46,7 @@ pub fn values_of_splits(beliefs: Beliefs, slots: Slots, batches: [Slots]) -> Lis
 
   weights = Weights(beliefs, slots)
   run = Run { beliefs, slots, stages: all_stages(beliefs.size, slots) }
-  var worths =
-    run.stages[slots].tallies.map(tally => weights.of(tally).mul_int(tally.total_successes()))
+  var worths = run.final_worths(weights)
   var end: Size = slots
   for at in reverse 1..batches.size {
     invariant end == batches[..at].sum() and end + batches[at..].sum() == slots
@@ -60,8 +59,9 @@ pub fn values_of_splits(beliefs: Beliefs, slots: Slots, batches: [Slots]) -> Lis
   denominator = weights.of(Tally {})
   prove denominator.value() == certainty(beliefs, slots)
   prove every tally in run.stages[0].tallies { tally == Tally {} }
-  run.try_every_split(batches, end, worths).at_first_tally.map((split, numerator) => {
-    SplitValue { split, value: Fraction { numerator, denominator } }
+  first_batch = run.try_every_split(batches, end, worths)
+  first_batch.at_first_tally.entry_list().map(entry => {
+    SplitValue { split: entry.key, value: Fraction { numerator: entry.value, denominator } }
   })
 }
 
@@ -114,6 +114,23 @@ spec fn Run.are_worths_of(
     and every at, worth in worths {
       worth.value() == split_worth(@beliefs, @slots, @stages[posts].tallies[at], split, later)
     }
+}
+
+fn Run.final_worths(self, weights: Weights) -> Worths {
+  proved require weights.are_for(@beliefs, @slots)
+  claim @are_worths_of(result, @slots, Split {}, [])
+
+  var worths = Worths()
+  for tally in @stages[@slots].tallies {
+    invariant every at, worth in worths {
+      worth.value() == split_worth(@beliefs, @slots, @stages[@slots].tallies[at], Split {}, [])
+    }
+
+    prove is_possible(tally, @beliefs.size, @slots)
+    worths.push(weights.of(tally).mul_int(tally.total_successes()))
+  }
+
+  worths
 }
 
 // What's kept of the splits of one batch. Keeping all their worths would double the memory.

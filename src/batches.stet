@@ -22,6 +22,12 @@ pub fn cut_into_batches(slots: Slots, sizes: Sizes) -> List<Slots> {
 
   var batches = List<Slots>(), left: Int = slots
   while left > 0 {
+    invariant left >= 0 and batches.sum() + left == slots
+    invariant every at, batch in batches {
+      size = sizes[min(at, sizes.size - 1)]
+      batch == size or (left == 0 and at == batches.size - 1 and batch < size)
+    }
+
     batch = min(sizes[min(batches.size, sizes.size - 1)], left)
     batches.push(batch)
     left -= batch

@@ -215,7 +215,7 @@ pub proof fn choice_is_within_slots(
   best_is_within_slots(beliefs, slots, tally.after_failure(style))
 }
 
-proof fn best_is_within_slots(beliefs: [Belief], slots: Slots, tally: Tally) {
+pub proof fn best_is_within_slots(beliefs: [Belief], slots: Slots, tally: Tally) {
   require beliefs.size >= 2, posts_in(tally) <= slots
   claim 0 <= best_worth(beliefs, slots, tally) <= slots * weight(beliefs, slots, tally)
   decreases (slots - posts_in(tally), 1)
@@ -240,4 +240,15 @@ pub proof fn sum_of_worths(a: Fraction, b: Fraction, x: Int, y: Int, whole: Int)
 pub proof fn difference_of_worths(a: Fraction, b: Fraction, x: Int, y: Int, whole: Int) {
   require a.equals(x, whole), b.equals(y, whole)
   claim a.sub(b).equals(x - y, whole)
+}
+
+pub proof fn order_of_worths(a: Fraction, b: Fraction, x: Int, y: Int, whole: Int) {
+  require a.equals(x, whole), b.equals(y, whole), x >= y, whole > 0
+  claim a.is_at_least(b)
+}
+
+pub proof fn order_by_equal_fraction(a: Fraction, b: Fraction, numerator: Int, denominator: Int) {
+  require b.equals(numerator, denominator), denominator > 0
+  require numerator * a.denominator.value() <= a.numerator.value() * denominator
+  claim a.is_at_least(b)
 }
