@@ -223,14 +223,32 @@ fn batch_report(
   slots: Slots,
   is_brief: Bool,
 ) -> Text {
-  var comparison = comparison_rows(styles, advice.by_style, slots)
-  comparison.push(["Cost of batching", advice.cost.decimal(slots)])
+  proved require chances.size == styles.size and every chance in chances { chance.is_within(1) }
+  proved require can_show_batches(advice, styles, slots)
 
-  var text = batch_headline(styles, advice)
-  text.add("Batches: {advice.batches.map(size => "{size}").join(", ")}\n")
+  // Every section is given these styles' own chances and advice.
+  claim result
+    == batch_headline(styles, advice)
+      + batch_list(advice.batches)
+      + "\n"
+      + aligned(style_rows(styles, chances, advice.by_style, slots))
+      + "\nBest splits of the next batch\n"
+      + aligned(split_rows(styles, advice, slots))
+      + "\n"
+      + comparison_title(slots)
+      + aligned(batch_comparison_rows(styles, advice, slots))
+      + if is_brief {
+        ""
+      } else {
+        "\n"
+          + exact_values(styles, chances, advice.by_style)
+          + "  cost of batching: {advice.cost.exact()}\n"
+      }
+
+  var text = batch_headline(styles, advice) + batch_list(advice.batches)
   text.add("\n" + aligned(style_rows(styles, chances, advice.by_style, slots)))
   text.add("\nBest splits of the next batch\n" + aligned(split_rows(styles, advice, slots)))
-  text.add("\n" + comparison_title(slots) + aligned(comparison))
+  text.add("\n" + comparison_title(slots) + aligned(batch_comparison_rows(styles, advice, slots)))
   if not is_brief {
     text.add("\n" + exact_values(styles, chances, advice.by_style))
     text.add("  cost of batching: {advice.cost.exact()}\n")
@@ -239,19 +257,67 @@ fn batch_report(
   text
 }
 
+spec fn can_show_batches(advice: BatchAdvice, styles: Styles, slots: Slots) -> Bool {
+  can_show(advice.by_style, styles, slots)
+    and (every each in advice.ranking { each.value.is_within(slots) })
+    and advice.cost.numerator.value() >= 0
+}
+
 fn batch_headline(styles: Styles, advice: BatchAdvice) -> Text {
+  // It gives the top split, and counts any others that are exactly as good.
+  claim result
+    == "Run next: {shares(styles, advice.ranking[0].split)}"
+      + if advice.ties() == 0 {
+        "\n"
+      } else {
+        " (exactly tied with {advice.ties().with_noun("other split", "other splits")})\n"
+      }
+
   others = advice.ties().with_noun("other split", "other splits")
   tie = if advice.ties() == 0 { "" } else { " (exactly tied with {others})" }
   "Run next: {shares(styles, advice.ranking[0].split)}{tie}\n"
 }
 
+fn batch_list(batches: [Slots]) -> Text {
+  sizes = batches.map(size => "{size}")
+  "Batches: {sizes.join(", ")}\n"
+}
+
+fn batch_comparison_rows(styles: Styles, advice: BatchAdvice, slots: Slots) -> List<List<Text>> {
+  proved require can_show_batches(advice, styles, slots)
+  claim result.size == styles.size + 4
+  claim result[..styles.size + 3] == comparison_rows(styles, advice.by_style, slots)
+  claim result[styles.size + 3] == ["Cost of batching", advice.cost.decimal(slots)]
+
+  var rows = comparison_rows(styles, advice.by_style, slots)
+  rows.push(["Cost of batching", advice.cost.decimal(slots)])
+  rows
+}
+
 fn split_rows(styles: Styles, advice: BatchAdvice, slots: Slots) -> List<List<Text>> {
+  proved require can_show_batches(advice, styles, slots)
+
+  // The top five splits are in order, each with its own value.
+  claim result.size == min(advice.ranking.size, 5)
+  claim every at, row in result {
+    row == ["  {shares(styles, advice.ranking[at].split)}", advice.ranking[at].value.decimal(slots)]
+  }
+
   advice.ranking.first_items(listed_splits)
     .map(each => ["  {shares(styles, each.split)}", each.value.decimal(slots)])
 }
 
 // Writes a split as in "2 x photo, 1 x poll".
 fn shares(styles: Styles, split: Split) -> Text {
+  // Each style that has posts is named beside its own count, in the order entered.
+  spec first = if split.posts[0] > 0 { "{split.posts[0]} x {styles[0].name}" } else { "" }
+  spec comma = if split.posts[0] > 0 { ", " } else { "" }
+  spec second = if split.posts[1] > 0 { "{comma}{split.posts[1]} x {styles[1].name}" } else { "" }
+  spec last_comma = if split.posts[0] + split.posts[1] > 0 { ", " } else { "" }
+  spec has_third = styles.size == 3 and split.posts[2] > 0
+  spec third = if has_third { "{last_comma}{split.posts[2]} x {styles[2].name}" } else { "" }
+  claim result == first + second + third
+
   var text = ""
   for at, style in styles {
     if split.posts[at] == 0 { continue }
