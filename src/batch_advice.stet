@@ -9,9 +9,7 @@ import ./batches { Sizes, cut_into_batches }
 import ./belief { Beliefs }
 import ./expectation { best_worth, certainty }
 import ./fraction { Fraction }
-import ./guarantees {
-  difference_of_worths, order_by_equal_fraction, order_of_worths, schedule_worth,
-}
+import ./guarantees { difference_of_worths, order_by_equal_fraction }
 import ./ranking {
   best_with, best_with_twin_is_no_worse, can_swap, is_best_with, is_ranking, rank_splits,
   single_posts_keep_their_values, splits_are_within_slots, top_split_is_best, twins_rank_alike,
@@ -100,20 +98,11 @@ pub fn advise_in_batches(beliefs: Beliefs, slots: Slots, sizes: Sizes) -> BatchA
     and by_style.expected().denominator.value() == whole
   prove 0 <= best <= best_unbatched by { batching_never_gains(beliefs, slots, Tally {}, batches) }
   proof difference_of_worths(unbatched.expected(), by_style.expected(), best_unbatched, best, whole)
-  prove unbatched.expected().is_at_least(by_style.expected()) by {
-    order_of_worths(unbatched.expected(), by_style.expected(), best_unbatched, best, whole)
-  }
+  prove unbatched.expected().is_at_least(by_style.expected())
 
   prove by_style.expected().is_at_least(unbatched.taking_turns) by {
     schedule = turns(beliefs.size, slots)
     no_schedule_beats_batches(beliefs, slots, batches, schedule)
-    order_of_worths(
-      by_style.expected(),
-      unbatched.taking_turns,
-      best,
-      schedule_worth(beliefs, slots, Tally {}, schedule),
-      whole,
-    )
   }
 
   prove every style, value in unbatched.sticking { by_style.expected().is_at_least(value) } by {
@@ -135,20 +124,12 @@ pub fn advise_in_batches(beliefs: Beliefs, slots: Slots, sizes: Sizes) -> BatchA
     }
   } by {
     twins_rank_alike(ranking, beliefs, slots, batches, a, b)
-    twins_rank_alike(ranking, beliefs, slots, batches, b, a)
     best_with_twin_is_no_worse(
       ranking,
       a,
       b,
       by_style.values_if_next[a],
       by_style.values_if_next[b],
-    )
-    best_with_twin_is_no_worse(
-      ranking,
-      b,
-      a,
-      by_style.values_if_next[b],
-      by_style.values_if_next[a],
     )
   }
 
@@ -157,7 +138,6 @@ pub fn advise_in_batches(beliefs: Beliefs, slots: Slots, sizes: Sizes) -> BatchA
       value.is_equal_to(unbatched.values_if_next[style])
     }
   } by {
-    prove every size in batches { size == 1 }
     prove every style, value in by_style.values_if_next {
       value.is_equal_to(unbatched.values_if_next[style])
     } by {

@@ -126,8 +126,6 @@ proof fn no_filling_is_better(
     no_filling_is_better(beliefs, slots, tally, chosen.with_post(1), split, size, later)
   } else if split.posts[2] > chosen.posts[2] {
     no_filling_is_better(beliefs, slots, tally, chosen.with_post(2), split, size, later)
-  } else {
-    prove split == chosen
   }
 }
 

@@ -163,8 +163,6 @@ pub proof fn batching_never_gains(beliefs: Beliefs, slots: Slots, tally: Tally, 
     best_split_fills(beliefs, slots, tally, Split {}, batches[0], batches[1..])
     split = best_split(beliefs, slots, tally, Split {}, batches[0], batches[1..])
     split_never_gains(beliefs, slots, tally, split, batches[1..])
-  } else {
-    prove weight(beliefs, slots, tally) >= 0
   }
 }
 
@@ -230,7 +228,6 @@ proof fn schedule_runs_its_split(
   if count > 0 {
     rest = schedule[..schedule.size - 1]
     schedule_runs_its_split(rest, style_count, count - 1, later)
-    prove split.without_post(schedule[schedule.size - 1]) == split_of_last(rest, count - 1)
   } else if later.size > 0 {
     schedule_runs_its_split(schedule, style_count, later[0], later[1..])
   }
@@ -254,9 +251,10 @@ pub proof fn sticking_never_beats_batches(
   worth_of_one_style(beliefs, slots, style, schedule)
   weights_follow_beliefs(beliefs, slots, Tally {}, style)
 
-  // Sticking is worth `slots * won`, and like any schedule it's no better than the best.
   spec won = weight(beliefs, slots, Tally {}.after_success(style))
   spec posts = belief.successes + belief.failures
+
+  // Sticking is worth `slots * won`, and like any schedule it's no better than the best.
   prove slots * won <= best
   prove slots * belief.successes * certainty(beliefs, slots) == slots * won * posts
 }

@@ -183,6 +183,8 @@ fn Run.try_every_split(self, batches: [Slots], end: Size, worths: [Integer]) -> 
     tried.best[at].value() == batched_worth(@beliefs, @slots, tally, batches)
   } by {
     best_split_fills(@beliefs, @slots, tally, Split {}, batches[0], batches[1..])
+
+    // Every split was tried, so this tally's best one was.
     prove tried.at_first_tally.has(
       best_split(@beliefs, @slots, tally, Split {}, batches[0], batches[1..])
     )
@@ -271,8 +273,6 @@ fn all_stages(style_count: Size, slots: Slots) -> List<Stage> {
 
   var stages: List<Stage> = [Stage { tallies: all_tallies(style_count, slots), results: [] }]
   for posts in reverse 0..slots {
-    invariant are_stages_from(stages, style_count, posts, slots)
-
     stages.insert(0, stage_before(stages[0], style_count, posts))
   }
 
@@ -288,10 +288,6 @@ fn stage_before(next: Stage, style_count: Size, posts: Size) -> Stage {
   tallies = all_tallies(style_count, posts)
   var results = List<List<(Size, Size)>>()
   for style in 0..style_count {
-    prove every tally in tallies {
-      next.tallies.has(tally.after_success(style)) and next.tallies.has(tally.after_failure(style))
-    }
-
     results.push(tallies.map(tally => {
       won = positions.get(tally.after_success(style)) else panic("a stage has every tally")
       lost = positions.get(tally.after_failure(style)) else panic("a stage has every tally")

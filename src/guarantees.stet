@@ -242,11 +242,6 @@ pub proof fn difference_of_worths(a: Fraction, b: Fraction, x: Int, y: Int, whol
   claim a.sub(b).equals(x - y, whole)
 }
 
-pub proof fn order_of_worths(a: Fraction, b: Fraction, x: Int, y: Int, whole: Int) {
-  require a.equals(x, whole), b.equals(y, whole), x >= y, whole > 0
-  claim a.is_at_least(b)
-}
-
 pub proof fn order_by_equal_fraction(a: Fraction, b: Fraction, numerator: Int, denominator: Int) {
   require b.equals(numerator, denominator), denominator > 0
   require numerator * a.denominator.value() <= a.numerator.value() * denominator

@@ -157,7 +157,4 @@ pub proof fn single_posts_keep_their_values(
   claim value.numerator.value() == worth_if_next(beliefs, slots, Tally {}, style)
 
   single_post_costs_nothing(beliefs, slots, Tally {}, style, batches[1..])
-  prove every each in ranking {
-    if each.split.posts[style] > 0 { each.split == Split {}.with_post(style) }
-  }
 }

@@ -145,8 +145,6 @@ proof fn mirrored_splits_agree(
 
   decreases (later.size, 1 + split.size())
 
-  mirrored_totals_agree(beliefs, slots, a, b, tally, mirror)
-  prove other_split.size() == split.size()
   if split.size() == 0 {
     mirror_is_no_worse(beliefs, slots, a, b, tally, mirror, later)
     mirror_is_no_worse(beliefs, slots, a, b, mirror, tally, later)
