@@ -2,7 +2,8 @@
 
 You have up to thirty posts left, and two or three rival styles. `nextpost` works backward over every
 possible tally of results, and says which style to run next so as to expect the most successes. It
-also prints the exact chance that each style is really best, and the gain over taking turns.
+also prints the exact chance that each style is really best, and the gain over taking turns. If you
+schedule several posts at once, it says how to split each batch among the styles.
 
 ## Running it
 Build it with `stet release -o out/nextpost`. Give the slots that remain, and each style's name,
@@ -44,30 +45,83 @@ long as the records grow.
     $ out/nextpost --slots 30 --style photo 3 1 --style video 1 2 --style poll 0 0 --belief poll 2 8 --brief
 
 The numbers assume that each style has its own unchanging success rate, and that you know a post's
-result before you choose the next one.
+result before you choose the next one. If you don't, use `--batch`.
 
 Three styles and thirty slots take about a second and 100 MB. Very long records make the exact chances
 slow: three styles take 3 seconds with 10,000 earlier posts each, and about a minute with 40,000 each.
+
+## Planning a batch at a time
+If you schedule a week of posts at once, and see no results until it's over, give the batches' sizes
+with `--batch`: whole numbers from 1 to 30, joined by commas with no spaces. They cut the slots into
+batches in order. The last size repeats, the final batch shrinks to fit, and spare sizes are unused.
+
+    $ out/nextpost --slots 15 --batch 3,5 --style photo 3 2 --style video 1 1 --style poll 0 0 --brief
+    Run next: 2 x photo, 1 x poll
+    Batches: 3, 5, 5, 2
+
+    Style  Successes  Failures  Belief  Chance best  Expected if next
+    photo          3         2     1:1       38.10%            9.4096
+    video          1         1     1:1       27.38%            9.3875
+    poll           0         0     1:1       34.52%            9.4096
+
+    Best splits of the next batch
+      2 x photo, 1 x poll             9.4096
+      1 x photo, 2 x poll             9.3877
+      1 x photo, 1 x video, 1 x poll  9.3875
+      1 x video, 2 x poll             9.3792
+      2 x video, 1 x poll             9.3599
+
+    Expected successes in 15 slots
+      following the advice  9.4096
+      taking turns          7.8571
+      sticking with photo   8.5714
+      sticking with video   7.5000
+      sticking with poll    7.5000
+    Gain over taking turns  1.5525
+    Cost of batching        0.3111
+
+A *split* says how many of a batch's posts each style gets, and their order makes no difference. Its
+value is the successes to expect in all the remaining slots, if it runs next and every later batch is
+split as well as possible. In an exact tie, more posts for the first style rank higher, and then more for
+the second. "Expected if next" is now the value of the best split that gives the style at least one post.
+"Cost of batching" is how many more successes you could expect if you saw each result before the next post.
+
+**After a week,** run it again. Add the week's results to each style's record, take its posts off
+`--slots`, and give the sizes of the batches that are left. Keep any `--belief` as it was. If one of the
+two photos above succeeded, and so did the poll, that's:
+
+    $ out/nextpost --slots 12 --batch 5 --style photo 4 3 --style video 1 1 --style poll 1 0
+
+Three styles with short records and thirty slots take 2 to 6 seconds and about 300 MB, depending on the
+sizes. With 10,000 earlier posts each, they take about 10 seconds and 500 MB.
 
 ## What's proved and what's tested
 These are proved, for every input that the program accepts:
 - **What you entered.** A style's belief is its own record plus the starting belief that names it, or
   1:1 if none does. Styles are refused just when there aren't two or three, a name is unprintable or
   repeated, or a belief is repeated, has a zero or names no style.
-- **The advice.** The next post starts a plan that expects just the successes that are reported, and no
+- **The advice without batches.** The next post starts a plan that expects just the successes that are reported, and no
   other way of choosing posts expects more, however it reacts to results. An exact tie goes to the style
   that was entered first, and the others in it are named.
-- **The comparison.** The expected successes are never below those of taking turns or of sticking with
-  one style. All of those are valued correctly, from 0 up to the number of slots, and the gain is
-  exactly the advice's value minus that of taking turns.
+- **The advice in batches.** The slots are cut into batches as described above. Every split of the next
+  batch is ranked once, in the order described, and a real plan that keeps to the batches reaches each
+  split's value. No plan that uses only the results of earlier batches expects more than the top split.
+  Each style's value is that of the best split that gives it a post.
+- **The cost of batching** is exactly what the advice expects without batches, minus what it expects
+  with them, and is never negative. With `--batch 1`, each style has the same value as without it.
+- **The comparison.** With or without batches, the expected successes are never below those of taking
+  turns or of sticking with one style. All of those are valued correctly, from 0 up to the number of
+  slots, and the gain is exactly the advice's value minus that of taking turns.
 - **The chances of being best.** A belief can be pictured as a row of random draws, one of which is the
   style's rate. Each chance is exactly the share of the orders of all the draws in which that style's
   rate is highest, and the chances add up to exactly 1.
-- **Identical styles** get equal expected successes and equal chances of being best.
+- **Identical styles** get equal expected successes and equal chances of being best. Swapping their
+  shares of a split never changes its value.
 - **Rounding** is to the nearest, with a half going up, but never down to nothing or up to a certainty.
-  The next post is chosen before anything is rounded.
+  The next post or split is chosen before anything is rounded.
 - **The report.** Each row is given its own style's name and figures, there's advice whenever slots
-  remain, and that report is what's printed. Laying the rows out as a table is only tested.
+  remain, and that report is what's printed. In batches, it names the top split, counts its exact ties,
+  and lists the top five beside their own values. Laying the rows out as a table is only tested.
 - **There's always an answer.** Given enough memory, stack and time, working out the report ends, and
   the program doesn't crash, apart from the one check below. The backward pass misses no tally.
 
@@ -79,14 +133,17 @@ terms really divides it. That factor comes from a library function whose result 
 The proofs stop at these, which are only tested:
 - That the share of orders is the chance that a rate is highest. That's a standard result, and the
   chances are compared with direct integration for up to several hundred posts of each style.
-- Turning the command line into names and numbers, which names count as the same or as unprintable,
-  the wording of refusals, and the warning about long records. Every character that Unicode counts as
-  a space or as invisible is tried as a name.
+- Turning the command line into names, numbers and batch sizes, which names count as the same or as
+  unprintable, the wording of refusals, and the warning about long records. Every character that Unicode
+  counts as a space or as invisible is tried as a name.
 - Putting a fraction in lowest terms, writing an exact or a rounded value as digits, the tables' headings
-  and layout, and the line that says no slots remain. Whole reports are pinned for two and three styles,
-  with each of the three winning and with a tie.
-- The full size: test/run.sh runs thirty slots, and records of up to 20,000 posts.
+  and layout, the line that lists the batches, and the line that says no slots remain. Whole reports are
+  pinned for two and three styles, with each of the three winning, with a tie and in batches.
+- That `--batch 1` picks the same style as no `--batch` does, and costs nothing.
+- The full size: test/run.sh runs thirty slots, and records of up to 20,000 posts. It gives thirty slots
+  in batches 20 seconds.
 
-src/plan.stet has the backward pass and src/chance.stet has the chances. The claims are at the top of
-their functions, and `stet prove --list-claims` lists them. src/expectation.stet defines what they mean
-by expected successes, and src/orders.stet by the chance of being best.
+src/plan.stet has the backward pass, src/batch_plan.stet the one for batches, and src/chance.stet the
+chances. The claims are at the top of their functions, and `stet prove --list-claims` lists them.
+src/expectation.stet and src/batch_expectation.stet define what they mean by expected successes, and
+src/orders.stet by the chance of being best.
