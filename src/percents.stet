@@ -1,17 +1,37 @@
 // Turns the exact chances of being best into whole percents, for the summary.
 import ./fraction { Fraction }
+import ./styles { Style, Styles }
 
-// Cuts each chance down, and hands the missing points to the styles that lost the most.
-pub fn whole_percents(chances: [Fraction]) -> List<Int> {
+// Cuts each chance down, and hands the missing points to the styles that lost the most. Identical
+// styles have to get the same value, so they get a point together or not at all.
+pub fn whole_percents(styles: Styles, chances: [Fraction]) -> List<Int> {
   cuts = chances.map(chance => cut_down(chance))
   missing = 100 - cuts.sum(cut => cut.percent)
+  has_twins = styles.any(style => styles_like(styles, style) > 1)
 
   var percents = List<Int>()
   for at, cut in cuts {
-    percents.push(if styles_ahead(cuts, at) < missing { cut.percent + 1 } else { cut.percent })
+    // Two twins take two missing points, and leave a single one to the third style. That's also
+    // what their losses would decide, whenever that treats them alike.
+    gets_point = if has_twins {
+      styles_like(styles, styles[at]) == missing and not cut.loss.numerator.is_zero()
+    } else {
+      styles_ahead(cuts, at) < missing
+    }
+
+    percents.push(if gets_point { cut.percent + 1 } else { cut.percent })
   }
 
   percents
+}
+
+// Counts the styles with this record and this starting belief, including the style itself.
+fn styles_like(styles: Styles, style: Style) -> Int {
+  styles.count(
+    other => other.successes == style.successes
+      and other.failures == style.failures
+      and other.start == style.start
+  )
 }
 
 // A chance as a whole percent, and the part of a point that was lost.
