@@ -3,7 +3,7 @@ import io
 import system
 import ./batches { parse_sizes }
 import ./fraction { divide_exactly }
-import ./report { report }
+import ./report { report, summary }
 import ./styles { Entry }
 import ./tally { Slots, max_slots }
 
@@ -22,12 +22,16 @@ type SizesText = Text
 // among the styles. The last size repeats and the final batch shrinks to fit, so 15 slots with
 // --batch 3,5 are 3, 5, 5, 2. After a batch, run it again with its results added to each --style,
 // its posts taken off --slots, and the sizes of the batches that are left: --slots 12 --batch 5
+// To pass the answer on, add --summary. It prints just the pick, each style's chance of being best
+// as a whole percent, and the gain. The percents add up to 100, or to 99 if that's the only way to
+// keep identical styles equal. A 0 is written <1% and a 100 is written >99%, as neither is certain.
 data Options {
   slots: SlotsLeft,      // how many posts remain, from 0 to 30
   records: List<Entry>,  // a style and its results so far (give two or three)
   beliefs: List<Entry>,  // a style's starting belief, as imagined results (default: 1 1)
   batch: SizesText?,     // how many posts are in each batch, from 1 to 30, as in 5 or 3,5
   brief: Bool,           // leave out the exact fractions
+  summary: Bool,         // print three lines to paste into a message, in place of the report
 }
 
 Options is cli.Cli {
@@ -42,13 +46,17 @@ fn main() -> u8 {
   claim cli.read<Options>.calls.size == 1
   claim if cli.read<Options> failed { result == 2 }
 
-  // If it exits with 0 after reading its options, it has printed just the report for those.
+  // If it exits with 0 after reading its options, it has printed just their report or summary.
   claim if result == 0 {
     any cli.read<Options>(_, _, _, _, _) returned options {
       slots: Slots? = if options.slots == 0 { none } else { options.slots }
       sizes = if options.batch is some(text) { parse_sizes(text) } else { none }
       styles.combine(options.records, options.beliefs) returns entered
-        and io.printed() == report(entered, slots, sizes, options.brief).bytes
+        and if options.summary {
+          io.printed() == summary(entered, slots, sizes).bytes
+        } else {
+          io.printed() == report(entered, slots, sizes, options.brief).bytes
+        }
     }
   }
 
@@ -81,7 +89,12 @@ fn main() -> u8 {
   }
 
   sizes = if options.batch is some(given) { parse_sizes(given) } else { none }
-  text = report(entered, Slots.of(options.slots), sizes, options.brief)
+  text = if options.summary {
+    summary(entered, Slots.of(options.slots), sizes)
+  } else {
+    report(entered, Slots.of(options.slots), sizes, options.brief)
+  }
+
   io.with_stdout(add => add(text)) catch e { return io.report(1, "nextpost: output was lost: {e}") }
 
   0

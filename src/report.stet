@@ -5,6 +5,7 @@ import ./batch_advice { BatchAdvice, advise_in_batches }
 import ./batches { Sizes }
 import ./chance { chances_of_being_best }
 import ./fraction { Fraction, divide_exactly }
+import ./percents { whole_percents }
 import ./split { Split }
 import ./styles { Styles, beliefs_of }
 import ./tally { Slots }
@@ -57,6 +58,41 @@ pub fn report(styles: Styles, slots: Slots?, sizes: Sizes?, is_brief: Bool) -> T
 
   if not is_brief { text.add("\n" + exact_values(styles, chances, advice)) }
   text
+}
+
+// The report's pick, chances and gain, in lines that can be pasted into a message.
+pub fn summary(styles: Styles, slots: Slots?, sizes: Sizes?) -> Text uses nothing {
+  beliefs = beliefs_of(styles)
+  chances = chance_line(styles, whole_percents(styles, chances_of_being_best(beliefs)))
+  count = slots else return headline(styles, none) + chances
+  if sizes is some(given) {
+    advice = advise_in_batches(beliefs, count, given)
+    batch_headline(styles, advice) + chances + gain_line(advice.by_style, count)
+  } else {
+    advice = advise(beliefs, count)
+    headline(styles, advice) + chances + gain_line(advice, count)
+  }
+}
+
+fn chance_line(styles: Styles, percents: [Int]) -> Text {
+  var text = "Chance best: "
+  for at, style in styles {
+    if at > 0 { text.add(", ") }
+    text.add("{style.name} {percent_text(percents[at])}")
+  }
+
+  text + "\n"
+}
+
+// No style is ever sure to be best, or sure not to be, and rounding mustn't make it look so.
+table percent_text(percent: Int) -> Text {
+  0    => "<1%"
+  100  => ">99%"
+  else => "{percent}%"
+}
+
+fn gain_line(advice: Advice, slots: Slots) -> Text {
+  "Gain over taking turns: {advice.gain_over_taking_turns().decimal(slots)}\n"
 }
 
 fn headline(styles: Styles, advice: Advice?) -> Text {

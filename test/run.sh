@@ -20,7 +20,7 @@ expect_line '  expected successes: 14040360672696643/742096122768000'
 # Batches have to answer within 20 seconds, whatever their sizes, and long ones are the slowest.
 # These values were worked out separately, by summing over each batch's results in Python's fractions.
 in_batches() {
-  timeout 20 "$PROGRAM" --slots 30 --batch "$1" --style photo 3 1 --style video 1 2 --style poll 0 0 > out
+  timeout 20 "$PROGRAM" --slots 30 --batch "$@" --style photo 3 1 --style video 1 2 --style poll 0 0 > out
 }
 
 in_batches 15
@@ -40,6 +40,16 @@ expect_line 'Run next: 1 x poll'
 expect_line '  expected successes: 12128710663739084716019/571302017384511853440'
 expect_line '  cost of batching: 0'
 
+# A summary has the same pick and gain as the report, with or without batches.
+"$PROGRAM" --slots 30 --summary --style photo 3 1 --style video 1 2 --style poll 0 0 > out
+expect_line 'Run next: poll'
+expect_line 'Chance best: photo 59%, video 10%, poll 31%'
+expect_line 'Gain over taking turns: 5.5633'
+
+in_batches 15 --summary
+expect_line 'Run next: 14 x photo, 1 x poll'
+expect_line 'Gain over taking turns: 4.6513'
+
 # Long records: thirty more posts can't close this gap, so the best plan is to stick with b.
 "$PROGRAM" --slots 30 --style a 99 899 --style b 499 499 --style c 299 699 > out
 expect_line 'Run next: b'
@@ -52,6 +62,8 @@ expect_line 'b            499       499     1:1      >99.99%           15.0000'
 expect_line 'a            300       700     1:1        9.82%'
 expect_line 'b            320       680     1:1       58.15%'
 expect_line 'c            155       345     1:1       32.03%'
+"$PROGRAM" --slots 0 --summary --style a 300 700 --style b 320 680 --style c 155 345 > out
+expect_line 'Chance best: a 10%, b 58%, c 32%'
 
 # Very long records bring a warning, and still an answer.
 "$PROGRAM" --slots 30 --style a 2000 18000 --style b 2000 18000 > out 2> err
