@@ -62,6 +62,25 @@ pub fn report(styles: Styles, slots: Slots?, sizes: Sizes?, is_brief: Bool) -> T
 
 // The report's pick, chances and gain, in lines that can be pasted into a message.
 pub fn summary(styles: Styles, slots: Slots?, sizes: Sizes?) -> Text uses nothing {
+  // It has the report's own headline and gain, around these styles' own chances.
+  spec own_percents = whole_percents(styles, chances_of_being_best(beliefs_of(styles)))
+  spec own_line = chance_line(styles, own_percents)
+  claim if slots is some(count) and sizes is some(given) {
+    own_advice = advise_in_batches(beliefs_of(styles), count, given)
+    gain = batch_comparison_rows(styles, own_advice, count)[styles.size + 2]
+    result == batch_headline(styles, own_advice) + own_line + "{gain[0]}: {gain[1]}\n"
+  } else if slots is some(count) {
+    own_advice = advise(beliefs_of(styles), count)
+    gain = comparison_rows(styles, own_advice, count)[styles.size + 2]
+    result == headline(styles, own_advice) + own_line + "{gain[0]}: {gain[1]}\n"
+  } else {
+    result == headline(styles, none) + own_line
+  }
+
+  // There's always a summary, given enough memory, stack and time.
+  claim never panics except ["deep recursion"]
+  claim terminates
+
   beliefs = beliefs_of(styles)
   chances = chance_line(styles, whole_percents(styles, chances_of_being_best(beliefs)))
   count = slots else return headline(styles, none) + chances
@@ -75,6 +94,15 @@ pub fn summary(styles: Styles, slots: Slots?, sizes: Sizes?) -> Text uses nothin
 }
 
 fn chance_line(styles: Styles, percents: [Int]) -> Text {
+  require percents.size == styles.size
+
+  // Each style is named beside its own percent, in the order entered.
+  claim result
+    == "Chance best: {styles[0].name} {percent_text(percents[0])}"
+      + ", {styles[1].name} {percent_text(percents[1])}"
+      + (if styles.size == 3 { ", {styles[2].name} {percent_text(percents[2])}" } else { "" })
+      + "\n"
+
   var text = "Chance best: "
   for at, style in styles {
     if at > 0 { text.add(", ") }
@@ -85,13 +113,22 @@ fn chance_line(styles: Styles, percents: [Int]) -> Text {
 }
 
 // No style is ever sure to be best, or sure not to be, and rounding mustn't make it look so.
-table percent_text(percent: Int) -> Text {
-  0    => "<1%"
-  100  => ">99%"
-  else => "{percent}%"
+fn percent_text(percent: Int) -> Text {
+  claim if 0 < percent < 100 { result == "{percent}%" }
+  claim if percent == 0 { result == "<1%" }
+  claim if percent == 100 { result == ">99%" }
+  claim result != "0%" and result != "100%"
+
+  match percent {
+    0 => "<1%"
+    100 => ">99%"
+    else => "{percent}%"
+  }
 }
 
 fn gain_line(advice: Advice, slots: Slots) -> Text {
+  proved require advice.values_if_next[advice.next].is_at_least(advice.taking_turns)
+
   "Gain over taking turns: {advice.gain_over_taking_turns().decimal(slots)}\n"
 }
 
