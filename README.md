@@ -95,6 +95,25 @@ two photos above succeeded, and so did the poll, that's:
 Three styles with short records and thirty slots take 2 to 6 seconds and about 300 MB, depending on the
 sizes. With 10,000 earlier posts each, they take about 10 seconds and 500 MB.
 
+## A summary to paste into a message
+`--summary` prints three lines in place of the report, with no columns to fall apart.
+
+    $ out/nextpost --slots 10 --style photo 3 1 --style video 1 1 --style poll 0 1 --summary
+    Run next: photo
+    Chance best: photo 64%, video 26%, poll 10%
+    Gain over taking turns: 1.5887
+
+The first line and the gain are the report's own, with any tie, and with the split if there's a `--batch`.
+With `--slots 0`, the first line says that no slots remain, and there's no gain. `--brief` makes no difference.
+
+The chances are whole percents that add up to 100, and each is less than one point from the exact chance.
+Each is cut down to a whole percent, and the missing points go, one each, to the styles that lost the
+most. Between equal losses, the style entered first gets the point. There are two exceptions:
+- **Styles with the same record and starting belief get the same percent,** so they get a point together
+  or not at all. Two of them take two missing points, and leave a single one to the third style. If that
+  style is identical too, or lost nothing, the total is 99: three untried styles get 33% each.
+- **A doubt never looks certain.** A 0 is written `<1%`, and a 100 is written `>99%`.
+
 ## What's proved and what's tested
 These are proved, for every input that the program accepts:
 - **What you entered.** A style's belief is its own record plus the starting belief that names it, or
@@ -117,13 +136,18 @@ These are proved, for every input that the program accepts:
   rate is highest, and the chances add up to exactly 1.
 - **Identical styles** get equal expected successes and equal chances of being best. Swapping their
   shares of a split never changes its value.
-- **Rounding** is to the nearest, with a half going up, but never down to nothing or up to a certainty.
-  The next post or split is chosen before anything is rounded.
+- **Rounding** in the report is to the nearest, with a half going up, but never down to nothing or up to a
+  certainty. The next post or split is chosen before anything is rounded.
 - **The report.** Each row is given its own style's name and figures, there's advice whenever slots
-  remain, and that report is what's printed. In batches, it names the top split, counts its exact ties,
-  and lists the top five beside their own values. Laying the rows out as a table is only tested.
-- **There's always an answer.** Given enough memory, stack and time, working out the report ends, and
-  the program doesn't crash, apart from the one check below. The backward pass misses no tally.
+  remain, and without `--summary` that report is what's printed. In batches, it names the top split, counts
+  its exact ties, and lists the top five beside their own values. Laying the rows out as a table is only tested.
+- **The summary** is what's printed with `--summary`. It has the report's first line and gain, and names each
+  style beside its own percent, which is never written `0%` or `100%`. Each whole percent is less than one
+  point from the exact chance, and identical styles get the same one. They add up to 100, except that it
+  may be 99 if all three styles are identical, or if two are and some chance is a whole percent already.
+  If none are identical, the points go to the largest losses, and in a tie to the earlier style.
+- **There's always an answer.** Given enough memory, stack and time, working out the report or summary
+  ends, and the program doesn't crash, apart from the one check below. The backward pass misses no tally.
 
 The compiler also checks that the advice reads no clock, file or random number.
 
@@ -140,10 +164,12 @@ The proofs stop at these, which are only tested:
   and layout, the line that lists the batches, and the line that says no slots remain. Whole reports are
   pinned for two and three styles, with each of the three winning, with a tie and in batches.
 - That `--batch 1` picks the same style as no `--batch` does, and costs nothing.
+- That identical styles change a summary's percents only where the losses alone would have parted them.
 - The full size: test/run.sh runs thirty slots, and records of up to 20,000 posts. It gives thirty slots
   in batches 20 seconds.
 
-src/plan.stet has the backward pass, src/batch_plan.stet the one for batches, and src/chance.stet the
-chances. The claims are at the top of their functions, and `stet prove --list-claims` lists them.
+src/plan.stet has the backward pass, src/batch_plan.stet the one for batches, src/chance.stet the chances
+and src/percents.stet their whole percents. The claims are at the top of their functions, and
+`stet prove --list-claims` lists them.
 src/expectation.stet and src/batch_expectation.stet define what they mean by expected successes, and
 src/orders.stet by the chance of being best.
