@@ -111,60 +111,65 @@ Each is cut down to a whole percent, and the missing points go, one each, to the
 most. Between equal losses, the style entered first gets the point. There are two exceptions:
 - **Styles with the same record and starting belief get the same percent,** so they get a point together
   or not at all. Two of them take two missing points, and leave a single one to the third style. If that
-  style is identical too, or lost nothing, the total is 99: three untried styles get 33% each.
+  style is identical too, or lost nothing, the total is 99: three untried styles get 33% each. In a very
+  close race, that single point can put the least likely style on top: 33.46%, 33.46% and 33.09% become
+  33%, 33% and 34%. The full report shows which really leads.
 - **A doubt never looks certain.** A 0 is written `<1%`, and a 100 is written `>99%`.
 
 ## What's proved and what's tested
-These are proved, for every input that the program accepts:
-- **What you entered.** A style's belief is its own record plus the starting belief that names it, or
-  1:1 if none does. Styles are refused just when there aren't two or three, a name is unprintable or
-  repeated, or a belief is repeated, has a zero or names no style.
-- **The advice without batches.** The next post starts a plan that expects just the successes that are reported, and no
-  other way of choosing posts expects more, however it reacts to results. An exact tie goes to the style
-  that was entered first, and the others in it are named.
+These are proved, for every input that the program accepts. *Identical* styles have the same record and
+the same starting belief.
+- **What you entered.** Each style is judged by its own record plus its own starting belief, which is 1:1
+  unless you give one. Styles are refused only if there aren't two or three, a name is unprintable or
+  repeated, or a belief is repeated, has a zero or names no style. Those are always refused.
+- **The advice without batches.** Following it expects exactly the successes that are reported. No other
+  way of choosing posts expects more, however it reacts to results. An exact tie goes to the style that
+  was entered first, and the others in it are named.
 - **The advice in batches.** The slots are cut into batches as described above. Every split of the next
-  batch is ranked once, in the order described, and a real plan that keeps to the batches reaches each
+  batch is ranked once, in the order described, and a plan that keeps to the batches can reach each
   split's value. No plan that uses only the results of earlier batches expects more than the top split.
   Each style's value is that of the best split that gives it a post.
 - **The cost of batching** is exactly what the advice expects without batches, minus what it expects
   with them, and is never negative. With `--batch 1`, each style has the same value as without it.
-- **The comparison.** With or without batches, the expected successes are never below those of taking
-  turns or of sticking with one style. All of those are valued correctly, from 0 up to the number of
-  slots, and the gain is exactly the advice's value minus that of taking turns.
-- **The chances of being best.** A belief can be pictured as a row of random draws, one of which is the
-  style's rate. Each chance is exactly the share of the orders of all the draws in which that style's
-  rate is highest, and the chances add up to exactly 1.
+- **The comparison.** With or without batches, the advice never expects fewer successes than taking
+  turns or sticking with one style. Those figures are exact too, and lie between 0 and the number of
+  slots. The gain is exactly the advice's figure minus that of taking turns.
+- **The chances of being best** add up to exactly 1, and each is exactly what a standard counting rule
+  gives. That the rule gives the true chance is only tested, as explained below.
 - **Identical styles** get equal expected successes and equal chances of being best. Swapping their
   shares of a split never changes its value.
 - **Rounding** in the report is to the nearest, with a half going up, but never down to nothing or up to a
   certainty. The next post or split is chosen before anything is rounded.
-- **The report.** Each row is given its own style's name and figures, there's advice whenever slots
-  remain, and without `--summary` that report is what's printed. In batches, it names the top split, counts
-  its exact ties, and lists the top five beside their own values. Laying the rows out as a table is only tested.
-- **The summary** is what's printed with `--summary`. It has the report's first line and gain, and names each
-  style beside its own percent, which is never written `0%` or `100%`. Each whole percent is less than one
-  point from the exact chance, and identical styles get the same one. They add up to 100, except that it
-  may be 99 if all three styles are identical, or if two are and some chance is a whole percent already.
-  If none are identical, the points go to the largest losses, and in a tie to the earlier style.
-- **There's always an answer.** Given enough memory, stack and time, working out the report or summary
-  ends, and the program doesn't crash, apart from the one check below. The backward pass misses no tally.
+- **The report** has advice whenever slots remain, and each row has its own style's name and figures. In
+  batches, it names the top split, counts its exact ties, and lists the top five beside their own values.
+- **The summary** has the report's first line and gain, and names each style beside its own percent,
+  which is never written `0%` or `100%`.
+- **The summary's percents** are each less than one point from the exact chance, and identical styles get
+  the same one. They add up to 100, but may add up to 99 if all three styles are identical, or if two are
+  and one of the chances needed no rounding. If no styles are identical, the missing points go to those
+  that lost the most by being cut down, and in a tie to the one entered first.
+- **There's always an answer.** Given enough memory, stack and time, the program finishes working out
+  the report or summary. Only the check below could crash it.
 
 The compiler also checks that the advice reads no clock, file or random number.
 
-One thing is checked on every run, and not proved: the common factor that puts a fraction in lowest
-terms really divides it. That factor comes from a library function whose result is only tested.
+One thing is checked each time an exact fraction is printed, and not proved: that putting it in lowest
+terms leaves its value unchanged. If it didn't, the program would stop without printing a report.
 
 The proofs stop at these, which are only tested:
-- That the share of orders is the chance that a rate is highest. That's a standard result, and the
-  chances are compared with direct integration for up to several hundred posts of each style.
+- That the counting rule gives the chance of being best. It pictures each belief as a row of random draws,
+  one of which is the style's success rate. Of all the orders that the draws could fall in, it takes the
+  share in which that style's rate is highest. The chances are compared with direct integration for up to
+  several hundred posts of each style.
 - Turning the command line into names, numbers and batch sizes, which names count as the same or as
   unprintable, the wording of refusals, and the warning about long records. Every character that Unicode
   counts as a space or as invisible is tried as a name.
 - Putting a fraction in lowest terms, writing an exact or a rounded value as digits, the tables' headings
   and layout, the line that lists the batches, and the line that says no slots remain. Whole reports are
-  pinned for two and three styles, with each of the three winning, with a tie and in batches.
+  checked word for word, for two and three styles, with each of the three winning, with a tie and in batches.
 - That `--batch 1` picks the same style as no `--batch` does, and costs nothing.
-- That identical styles change a summary's percents only where the losses alone would have parted them.
+- That a summary with identical styles still gives the points to those that lost the most, unless that
+  would give the identical styles different percents.
 - The full size: test/run.sh runs thirty slots, and records of up to 20,000 posts. It gives thirty slots
   in batches 20 seconds.
 
