@@ -658,6 +658,42 @@ test "a summary keeps styles equal if they have the same record and starting bel
   })
 }
 
+test "a summary doesn't show the least likely style as the likeliest" with scenarios {
+  with_tool(() => {
+    // The chances are 33.46%, 33.46% and 33.09%.
+    expect_summary("--slots 10 --style photo 0 0 --style video 0 0 --style poll 8 6", [
+      "Run next: photo (exactly tied with video)",
+      "Chance best: photo 33%, video 33%, poll 33%",
+      "Gain over taking turns: 1.2636",
+    ])
+
+    // Here poll really leads, so it keeps its point.
+    expect_summary("--slots 6 --batch 3 --style poll 11 8 --style photo 0 0 --style video 0 0", [
+      "Run next: 2 x poll, 1 x photo (exactly tied with 2 other splits)",
+      "Chance best: poll 34%, photo 33%, video 33%",
+      "Gain over taking turns: 0.3571",
+    ])
+  })
+}
+
+test "a summary shows no leader in an exact tie, whatever the records" with scenarios {
+  with_tool(() => {
+    expect_summary("--slots 10 --style photo 0 0 --style video 0 0 --style poll 4 3", [
+      "Run next: photo (exactly tied with video)",
+      "Chance best: photo 33%, video 33%, poll 33%",
+      "Gain over taking turns: 1.2686",
+    ])
+    expect_summary(
+      "--slots 10 --style photo 0 0 --style video 1 1 --style poll 0 0 --belief poll 2 2",
+      [
+        "Run next: photo",
+        "Chance best: photo 38%, video 31%, poll 31%",
+        "Gain over taking turns: 1.1675",
+      ],
+    )
+  })
+}
+
 test "a summary has the report's own pick and gain" (
   small: SmallBeliefs,
   slots: FewSlots,
