@@ -11,6 +11,9 @@ pub fn whole_percents(styles: Styles, chances: [Fraction]) -> List<Int> {
   // Each percent is less than one point away from the exact chance.
   claim every at, percent in result { 0 <= percent <= 100 and is_near(percent, chances[at]) }
 
+  // No style is shown above one whose exact chance is as high or higher.
+  claim keeps_order(result, chances)
+
   // Identical styles get the same percent.
   claim twins_get_the_same(styles, result)
 
@@ -67,6 +70,14 @@ spec fn twins_get_the_same<T: Exact>(styles: Styles, values: [T]) -> Bool {
   values.size == styles.size and every later, style in styles {
     every at in 0..later {
       if are_identical(styles[at], style) { identical(values[at], values[later]) }
+    }
+  }
+}
+
+spec fn keeps_order(percents: [Int], chances: [Fraction]) -> Bool {
+  percents.size == chances.size and every a, chance in chances {
+    every b, other in chances {
+      if other.is_at_least(chance) { percents[a] <= percents[b] }
     }
   }
 }
