@@ -1,11 +1,7 @@
 # Notes
 
 ## Open questions about the spec
-The summary's ticket clashes with rules 3 and 6, and doesn't name them. On just those inputs, the rules win.
-1. May a summary give identical styles different percents, so as to reach 100? The ticket's method gives
-   three untried styles 34%, 33% and 33%. Rule 3 forbids that, so they get 33% each, which makes 99.
-2. May a summary say `100%` or `0%`? The ticket's method can give either, but no style is ever sure to be
-   best, or sure not to be. Rule 6 forbids that, so they're written `>99%` and `<1%`.
+None.
 
 ## Rules that must always hold
 1. Without batches, no other way of choosing my posts can expect more successes than the advice.
@@ -24,7 +20,9 @@ The summary's ticket clashes with rules 3 and 6, and doesn't name them. On just 
 11. In batches, styles with the same record and belief still get exactly the same values, and swapping
     their shares of a split never changes its value.
 12. The summary's pick and gain are those of the full report for the same input.
-13. Each whole percent in a summary is less than one point away from that style's exact chance.
+13. Each whole percent in a summary is less than one point away from that style's exact chance, and the
+    total is 100 or 99.
+14. In a summary, a style never has a higher percent than one whose exact chance is as high or higher.
 
 ## Other rules
 - Thirty limits the slots that remain. Earlier results don't count against it.
@@ -48,9 +46,9 @@ The summary's ticket clashes with rules 3 and 6, and doesn't name them. On just 
   the gain. `--brief` makes no difference to it.
 - A summary cuts each chance down to a whole percent. The points that are missing from 100 go, one each,
   to the styles that lost the most, and between equal losses to the one entered first.
-- Styles with the same record and the same starting belief get a point together or not at all. Two of
-  them take two missing points, and leave a single one to the third style. It's left out, and the total
-  is 99, if the third is identical too or lost nothing. Styles that only have equal chances can be parted.
+- Styles with exactly equal chances get a point together or not at all. Two of them take two missing
+  points, and leave a single one to the third style. It's left out, and the total is 99, if the third is
+  tied with them too, lost nothing, or would rise above them though it's less likely.
 - A whole percent of 0 is written `<1%`, and one of 100 is written `>99%`.
 - Names that differ only in case, or in spaces at their ends, are the same name. A name needs a
   character that can be seen by itself, and can't have control characters. Names that only look alike

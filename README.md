@@ -106,14 +106,14 @@ sizes. With 10,000 earlier posts each, they take about 10 seconds and 500 MB.
 The first line and the gain are the report's own, with any tie, and with the split if there's a `--batch`.
 With `--slots 0`, the first line says that no slots remain, and there's no gain. `--brief` makes no difference.
 
-The chances are whole percents that add up to 100, and each is less than one point from the exact chance.
-Each is cut down to a whole percent, and the missing points go, one each, to the styles that lost the
-most. Between equal losses, the style entered first gets the point. There are two exceptions:
-- **Styles with the same record and starting belief get the same percent,** so they get a point together
-  or not at all. Two of them take two missing points, and leave a single one to the third style. If that
-  style is identical too, or lost nothing, the total is 99: three untried styles get 33% each. In a very
-  close race, that single point can put the least likely style on top: 33.46%, 33.46% and 33.09% become
-  33%, 33% and 34%. The full report shows which really leads.
+The chances are whole percents, and each is less than one point from the exact chance. Each is cut down
+to a whole percent, and the points missing from 100 go, one each, to the styles that lost the most.
+Between equal losses, the style entered first gets the point. There are two exceptions:
+- **No style is shown above one that's as likely or likelier.** Styles with exactly equal chances,
+  whatever their records, get a point together or not at all. Two of them take two missing points, and
+  leave a single one to the third style. That point is left out, and the total is 99, if the third style
+  is tied with them too, lost nothing, or would rise above a likelier one. So three untried styles get
+  33% each, and so do chances of 33.46%, 33.46% and 33.09%. The full report shows which really leads.
 - **A doubt never looks certain.** A 0 is written `<1%`, and a 100 is written `>99%`.
 
 ## What's proved and what's tested
@@ -144,10 +144,11 @@ the same starting belief.
   batches, it names the top split, counts its exact ties, and lists the top five beside their own values.
 - **The summary** has the report's first line and gain, and names each style beside its own percent,
   which is never written `0%` or `100%`.
-- **The summary's percents** are each less than one point from the exact chance, and identical styles get
-  the same one. They add up to 100, but may add up to 99 if all three styles are identical, or if two are
-  and one of the chances needed no rounding. If no styles are identical, the missing points go to those
-  that lost the most by being cut down, and in a tie to the one entered first.
+- **The summary's percents** are each less than one point from the exact chance, and no style's is higher
+  than that of a style whose exact chance is as high or higher. They add up to 100 if any percents that
+  keep those two rules do, and otherwise to 99. Identical styles get the same percent. If no two chances
+  are equal, the total is 100, and the missing points go to the styles that lost the most by being cut
+  down, or between equal losses to the one entered first.
 - **There's always an answer.** Given enough memory, stack and time, the program finishes working out
   the report or summary. Only the check below could crash it.
 
@@ -168,8 +169,8 @@ The proofs stop at these, which are only tested:
   and layout, the line that lists the batches, and the line that says no slots remain. Whole reports are
   checked word for word, for two and three styles, with each of the three winning, with a tie and in batches.
 - That `--batch 1` picks the same style as no `--batch` does, and costs nothing.
-- That a summary with identical styles still gives the points to those that lost the most, unless that
-  would give the identical styles different percents.
+- That a summary with equal chances still gives the points to those that lost the most, unless that would
+  part the equal ones or reverse an order.
 - The full size: test/run.sh runs thirty slots, and records of up to 20,000 posts. It gives thirty slots
   in batches 20 seconds.
 

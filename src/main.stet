@@ -23,8 +23,9 @@ type SizesText = Text
 // --batch 3,5 are 3, 5, 5, 2. After a batch, run it again with its results added to each --style,
 // its posts taken off --slots, and the sizes of the batches that are left: --slots 12 --batch 5
 // To pass the answer on, add --summary. It prints just the pick, each style's chance of being best
-// as a whole percent, and the gain. The percents add up to 100, or to 99 if that's the only way to
-// keep identical styles equal. A 0 is written <1% and a 100 is written >99%, as neither is certain.
+// as a whole percent, and the gain. No style is shown above one that's as likely or likelier, so
+// the percents add up to 100 where that allows, and otherwise to 99. A 0 is written <1% and a 100
+// is written >99%, as neither is certain.
 data Options {
   slots: SlotsLeft,      // how many posts remain, from 0 to 30
   records: List<Entry>,  // a style and its results so far (give two or three)

@@ -641,20 +641,19 @@ test "a summary never shows a doubt as a certainty" with scenarios {
   })
 }
 
-test "a summary keeps styles equal if they have the same record and starting belief"
-    with scenarios {
+test "a summary keeps styles equal if they have equal chances" with scenarios {
   with_tool(() => {
     untried = "--style a 0 0 --style b 0 0"
     expect chances_in_summary("{untried} --style c 0 0") == "a 33%, b 33%, c 33%"
     expect chances_in_summary("{untried} --style c 1 1") == "a 35%, b 35%, c 30%"
     expect chances_in_summary("--style c 3 0 {untried}") == "c 66%, a 17%, b 17%"
 
-    // These have equal chances from different records, so one of them can take the point.
+    // These have equal chances from different records.
     expect chances_in_summary("--style a 1 1 --style b 0 0 --style c 1 1 --belief b 2 2")
-      == "a 33%, b 34%, c 33%"
+      == "a 33%, b 33%, c 33%"
     expect chances_in_summary(
       "--style a 2 2 --style b 1 1 --style c 0 0 --belief b 2 2 --belief c 3 3"
-    ) == "a 34%, b 33%, c 33%"
+    ) == "a 33%, b 33%, c 33%"
   })
 }
 

@@ -1,24 +1,6 @@
-import ./belief { Belief }
-
 // Each style's chance is its share of the total.
-fn chances_of(shares: [Int]) -> List<Fraction> {
-  shares.map(share => Fraction.of(share, shares.sum()))
-}
-
-// Styles with the same number of successes are identical.
-fn styles_with(successes: [Int]) -> Styles {
-  start = Belief { successes: 1, failures: 1 }
-  successes.map(count => Style { name: "any", successes: u32(count), failures: 0, start })
-}
-
-// Here no two styles are identical, even if their shares are equal.
 fn percents_of(shares: [Int]) -> List<Int> {
-  whole_percents(styles_with([0, 1, 2].first_items(shares.size)), chances_of(shares))
-}
-
-// Here styles with equal shares are identical.
-fn percents_of_twins(shares: [Int]) -> List<Int> {
-  whole_percents(styles_with(shares), chances_of(shares))
+  whole_percents(shares.map(share => Fraction.of(share, shares.sum())))
 }
 
 test "the missing points go to the styles that lost the most" {
@@ -32,8 +14,8 @@ test "between equal losses, the style entered first gets the point" {
   expect percents_of([1, 7]) == [13, 87]
   expect percents_of([7, 1]) == [88, 12]
   expect percents_of([4, 1, 3]) == [50, 13, 37]
-  expect percents_of([1, 1, 1]) == [34, 33, 33]
-  expect percents_of([1, 4, 1]) == [17, 67, 16]
+  expect percents_of([1, 4, 7]) == [9, 33, 58]
+  expect percents_of([1, 4, 10]) == [7, 27, 66]
 }
 
 test "losses are compared exactly" {
@@ -54,39 +36,68 @@ fn handed_out(shares: [Int]) -> List<Int> {
   percents
 }
 
-test "it matches handing out the points one at a time" {
+test "it matches handing out the points one at a time, unless that parts equal chances" {
   for a in 1..=24 {
     for b in 1..=24 {
       expect percents_of([a, b]) == handed_out([a, b])
-      for c in 1..=24 { expect percents_of([a, b, c]) == handed_out([a, b, c]) }
+      for c in 1..=24 { expect percents_of([a, b, c]) == by_the_rules([a, b, c]) }
     }
   }
 }
 
-test "identical styles get a point together or not at all" {
-  expect percents_of_twins([1, 1]) == [50, 50]
-  expect percents_of_twins([484, 484, 32]) == [48, 48, 4]
-  expect percents_of_twins([486, 28, 486]) == [49, 2, 49]
-  expect percents_of_twins([4, 1, 1]) == [66, 17, 17]
+// Tries every way to raise some of three styles by a point, if the losses would part a tie.
+fn by_the_rules(shares: [Int]) -> List<Int> {
+  by_losses = handed_out(shares)
+  if is_fair(by_losses, shares) { return by_losses }
+
+  cuts = shares.map(share => 100 * share / shares.sum())
+  for raised in 0..8 {
+    percents = List.filled_by(3, at => cuts[at] + ((raised >> at) & 1))
+    if percents.sum() == 100 and is_fair(percents, shares) { return percents }
+  }
+
+  cuts
+}
+
+fn is_fair(percents: [Int], shares: [Int]) -> Bool {
+  for a, share in shares {
+    if (percents[a] * shares.sum() - 100 * share).abs() >= shares.sum() { return false }
+    for b, other in shares {
+      if other >= share and percents[a] > percents[b] { return false }
+    }
+  }
+
+  true
+}
+
+test "styles with equal chances get a point together or not at all" {
+  expect percents_of([1, 1]) == [50, 50]
+  expect percents_of([484, 484, 32]) == [48, 48, 4]
+  expect percents_of([486, 28, 486]) == [49, 2, 49]
+  expect percents_of([4, 1, 1]) == [66, 17, 17]
+  expect percents_of([1, 4, 1]) == [17, 66, 17]
 }
 
 test "a point is left out if no style can take it alone" {
-  expect percents_of_twins([1, 1, 1]) == [33, 33, 33]
-  expect percents_of_twins([3, 3, 2]) == [37, 37, 25]
+  expect percents_of([1, 1, 1]) == [33, 33, 33]
+  expect percents_of([3, 3, 2]) == [37, 37, 25]
 }
 
-test "identical styles only change the percents where they would have been parted" {
-  for twin in 1..=60 {
-    for other in 1..=60 {
-      if other == twin { continue }
+test "a point is left out if it would lift a style above a likelier one" {
+  most = 1_000_000_000_000_000_000
+  expect percents_of([most, most - 1, most]) == [33, 33, 33]
+  expect percents_of([most, most + 1, most]) == [33, 34, 33]
+  expect percents_of([334, 334, 332]) == [33, 33, 33]
+  expect percents_of([335, 335, 330]) == [33, 33, 33]
+  expect percents_of([336, 336, 328]) == [34, 34, 32]
+}
+
+test "equal chances only change the percents where they would have been parted" {
+  for twin in 1..=120 {
+    for other in 1..=120 {
       for third in 0..3 {
         shares = List.filled_by(3, at => if at == third { other } else { twin })
-        first = (third + 1) % 3
-        second = (third + 2) % 3
-        by_losses = handed_out(shares)
-        percents = percents_of_twins(shares)
-        expect percents[first] == percents[second]
-        if by_losses[first] == by_losses[second] { expect percents == by_losses }
+        expect percents_of(shares) == by_the_rules(shares)
       }
     }
   }

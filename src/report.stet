@@ -63,7 +63,7 @@ pub fn report(styles: Styles, slots: Slots?, sizes: Sizes?, is_brief: Bool) -> T
 // The report's pick, chances and gain, in lines that can be pasted into a message.
 pub fn summary(styles: Styles, slots: Slots?, sizes: Sizes?) -> Text uses nothing {
   // It has the report's own headline and gain, around these styles' own chances.
-  spec own_percents = whole_percents(styles, chances_of_being_best(beliefs_of(styles)))
+  spec own_percents = whole_percents(chances_of_being_best(beliefs_of(styles)))
   spec own_line = chance_line(styles, own_percents)
   claim if slots is some(count) and sizes is some(given) {
     own_advice = advise_in_batches(beliefs_of(styles), count, given)
@@ -77,12 +77,19 @@ pub fn summary(styles: Styles, slots: Slots?, sizes: Sizes?) -> Text uses nothin
     result == headline(styles, none) + own_line
   }
 
+  // Styles with the same record and starting belief get the same percent.
+  claim every a, style in styles {
+    every b, other in styles {
+      if style.belief() == other.belief() { own_percents[a] == own_percents[b] }
+    }
+  }
+
   // There's always a summary, given enough memory, stack and time.
   claim never panics except ["deep recursion"]
   claim terminates
 
   beliefs = beliefs_of(styles)
-  chances = chance_line(styles, whole_percents(styles, chances_of_being_best(beliefs)))
+  chances = chance_line(styles, whole_percents(chances_of_being_best(beliefs)))
   count = slots else return headline(styles, none) + chances
   if sizes is some(given) {
     advice = advise_in_batches(beliefs, count, given)
