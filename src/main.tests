@@ -284,6 +284,23 @@ test "a wrong command line exits with 2" with scenarios {
   })
 }
 
+fn slip_in(option: Str) -> CommandResult {
+  refusal(
+    "{option} has to be followed by NAME SUCCESSES FAILURES. Counts are whole numbers that aren't"
+      + " negative, and a name with spaces needs quotes"
+  )
+}
+
+test "a slip in a style or a belief is refused with what to type" with scenarios {
+  with_tool(() => {
+    expect run_command("--slots 5 --style photo 3 --style video 0 0") == slip_in("--style")
+    expect run_command("--slots 5 --style short video 3 1 --style photo 0 0") == slip_in("--style")
+    expect run_command("--slots 5 {rivals} --belief video 2 --summary") == slip_in("--belief")
+    expect run_command("--slots 5 --belief video 2 --style photo 3 1 --style video 0 0")
+      == slip_in("--belief")
+  })
+}
+
 test "a style that's named with a zero-width space is refused as blank" with scenarios {
   with_tool(() => {
     expect run_command("--slots 5 {rivals} --style \u{200b} 9 0")
