@@ -301,6 +301,83 @@ test "a slip in a style or a belief is refused with what to type" with scenarios
   })
 }
 
+table Name | words: Str    | is_one_word: Bool = true {
+  plain    | "poll"
+  quoted   | "'short video'"
+  number   | "10"
+  option   | "--belief"
+  dashes   | "--"
+  missing  | ""            | false
+  unquoted | "short video" | false
+  numbered | "top 10"      | false
+}
+
+table Counts | words: Str               | are_two_whole: Bool = false {
+  plain      | "3 1"                    | true
+  signed     | "+3 -0"                  | true
+  too_large  | "1 99999999999999999999" | true
+  missing    | ""
+  one        | "3"
+  three      | "3 1 2"
+  negative   | "3 -1"
+  very_low   | "-99999999999999999999 1"
+  fraction   | "0.5 1"
+  word       | "3 many"
+  empty      | "'' 1"
+  stray_word | "3 1 brief"
+}
+
+table Other | words: Str {
+  nothing   | ""
+  slots     | "--slots 2"
+  bad_slots | "--slots 31"
+  no_value  | "--batch"
+  cut_sizes | "--batch 3, 5"
+  flag      | "--summary"
+  unknown   | "-x"
+  stray     | "--brief 5"
+}
+
+// A --style or --belief as someone might type it, and the option that they type next.
+data Typed { is_belief: Bool, name: Name, counts: Counts, next: Other }
+type FewTyped = List<Typed> where it.size <= 4
+
+fn Typed.option(self) -> Str {
+  if @is_belief { "--belief" } else { "--style" }
+}
+
+fn Typed.is_slip(self) -> Bool {
+  // Here two slips cancel out, and leave a name and two counts.
+  if (@name, @counts) is (:missing, :three) | (:numbered, :one) { return false }
+  not (@name.is_one_word and @counts.are_two_whole)
+}
+
+fn expect_first_slip(line: [Typed]) {
+  parts = line.map(it => "{it.option()} {it.name.words} {it.counts.words} {it.next.words}")
+  ran = run_command(parts.join(" "))
+  if line.first_where(typed => typed.is_slip()) is some(first) {
+    expect ran == slip_in(first.option())
+  } else {
+    expect not ran.stderr.contains("NAME SUCCESSES FAILURES")
+  }
+}
+
+test "every kind of slip is explained, and nothing else is called one" with scenarios {
+  with_tool(() => {
+    for name in Name.all {
+      for counts in Counts.all {
+        for next in Other.all {
+          expect_first_slip([Typed { is_belief: false, name, counts, next }])
+        }
+      }
+    }
+  })
+}
+
+test "the refusal is about the first slip, whatever else is wrong" (line: FewTyped) with scenarios {
+  with_tool(() => expect_first_slip(line))
+}
+
 test "a style that's named with a zero-width space is refused as blank" with scenarios {
   with_tool(() => {
     expect run_command("--slots 5 {rivals} --style \u{200b} 9 0")
