@@ -53,6 +53,9 @@ None.
 - Names that differ only in case, or in spaces at their ends, are the same name. A name needs a
   character that can be seen by itself, and can't have control characters. Names that only look alike
   are different names.
+- A `--style` or `--belief` with too few words or too many, or with a count that isn't a whole number, is
+  refused with its own name, `NAME SUCCESSES FAILURES` and a reminder about quotes. That includes a
+  negative count, and `--style=NAME`. The first such slip is reported ahead of any other mistake.
 - A repeated style or belief is refused, and so is a belief for a style that wasn't entered.
 - A count is a whole number up to 4,294,967,295, which is far more than could be worked out in time.
   Above 30,000 posts in all, real and imagined, a warning on standard error says that it may be slow,

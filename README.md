@@ -7,7 +7,8 @@ schedule several posts at once, it says how to split each batch among the styles
 
 ## Running it
 Build it with `stet release -o out/nextpost`. Give the slots that remain, and each style's name,
-successes and failures so far. A success is a post that met its goal.
+successes and failures so far. A success is a post that met its goal. A name with spaces needs quotes, as in
+`--style "short video" 3 1`.
 
     $ out/nextpost --slots 30 --style photo 3 1 --style video 1 2 --style poll 0 0
     Run next: poll

@@ -4,6 +4,7 @@ import system
 import ./batches { parse_sizes }
 import ./fraction { divide_exactly }
 import ./report { report, summary }
+import ./slips { first_slip }
 import ./styles { Entry }
 import ./tally { Slots, max_slots }
 
@@ -74,6 +75,10 @@ fn main() -> u8 {
   claim never panics except ["deep recursion", divide_exactly]
 
   options = cli.read<Options>("nextpost", reject_repeats: true) catch e {
+    if first_slip(Env.args()) is some(slip) {
+      return cli.report(cli.invalid("nextpost", system.unquoted_line(slip.message())))
+    }
+
     if e.reason is :no_operands and has_word_after_sizes(Env.args()) {
       return cli.report(cli.invalid("nextpost", "--batch: join the sizes by commas with no spaces"))
     }

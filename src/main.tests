@@ -267,10 +267,10 @@ test "a wrong command line exits with 2" with scenarios {
     expect run_command("--slots -1 {rivals}") == refusal("--slots: has to be from 0 to 30")
     expect run_command("--slots 1 --slots 2 {rivals}") == refusal("--slots was given twice")
     expect run_command("--slots 5 --style a 0 0") == refusal("give --style two or three times")
-    expect run_command("--slots 5 {rivals} --style poll -1 0")
+    expect run_command("--slots 5 {rivals} --style poll -1 0") == slip_in("--style")
+    expect run_command("--slots 5 {rivals} --style poll 4294967296 0")
       == refusal("--style must be from 0 to 4294967295")
-    expect run_command("--slots 5 {rivals} --belief photo 0.5 0.5")
-      == refusal("--belief has to be an integer")
+    expect run_command("--slots 5 {rivals} --belief photo 0.5 0.5") == slip_in("--belief")
     expect run_command("--slots 5 {rivals} --belief poll 1 1")
       == refusal("\"poll\" has a --belief but no --style")
     expect run_command("--slots 5 {rivals} --style PHOTO 1 1")
@@ -370,6 +370,28 @@ test "every kind of slip is explained, and nothing else is called one" with scen
           expect_first_slip([Typed { is_belief: false, name, counts, next }])
         }
       }
+    }
+  })
+}
+
+test "a word that starts with a dash is one too many unless it looks like an option"
+    with scenarios {
+  with_tool(() => {
+    for word in ["-", "-5", "-.5", "'- a'"] {
+      expect run_command("--slots 5 {word} {rivals}") == refusal("it doesn't take any operands")
+      expect run_command("--slots 5 {rivals} {word}") == slip_in("--style")
+    }
+
+    expect run_command("--slots 5 {rivals} -.x") == refusal("unknown option -.")
+    expect run_command("--slots 5 {rivals} -- --style") == refusal("it doesn't take any operands")
+    expect run_command("--slots 5 {rivals} --belief=photo 2 2") == slip_in("--belief")
+  })
+}
+
+test "a style's name can still look like an option" with scenarios {
+  with_tool(() => {
+    for name in ["--style", "--belief", "--help", "--", "-5"] {
+      expect first_line("--slots 1 --style {name} +9 -0 {rivals}") == "Run next: {name}"
     }
   })
 }
