@@ -407,6 +407,13 @@ test "a style that's named with a zero-width space is refused as blank" with sce
   })
 }
 
+test "a pasted name is refused with its place and the character that can't be seen" with scenarios {
+  with_tool(() => {
+    expect run_command("--slots 5 --style photo 3 1 --style video\u{200e} 1 2")
+      == refusal("the name of the second --style has the character U+200E, which isn't allowed")
+  })
+}
+
 test "the whole report in batches, when every split ties" with scenarios {
   expected = """
     Run next: 2 x photo (exactly tied with 2 other splits)
