@@ -74,6 +74,27 @@ test "a name in any script is accepted, even with invisible parts" {
   }
 }
 
+// The refusal when this name is entered at that place, and every later name is wrong too.
+fn refusal_of(name: Str, place: Size) -> Text {
+  var records = two.first_items(place) + [(Text(name), 0, 0)]
+  while records.size < 3 { records.push(("later\n", 0, 0)) }
+  _ = combine(records, []) catch problem { return problem.message() }
+  "accepted"
+}
+
+test "a refused name is pointed out, with its first wrong character or as blank" {
+  (place, ordinal) = each((0, "first"), (1, "second"), (2, "third"))
+  start = "the name of the {ordinal} --style"
+  for blank in blank_chars() { expect refusal_of(" {blank}", place) == "{start} is blank" }
+
+  for c in chars_with(["Control", "Bidi_Control", "Line_Separator", "Paragraph_Separator"]) {
+    code = Int(c).to_radix(16, 4).upper_ascii()
+    for name in ["{c}é", "é{c}", "a\u{200d}{c}b\u{202e}\t"] {
+      expect refusal_of(name, place) == "{start} has the character U+{code}, which isn't allowed"
+    }
+  }
+}
+
 test "no belief is dropped or adjusted in silence" {
   expect combine(two, [("vidoe", 1, 1)]) fails :unknown_style("vidoe")
   expect combine(two, [("photo", 1, 1), ("photo", 2, 2)]) fails :repeated_belief("photo")
