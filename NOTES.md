@@ -53,6 +53,9 @@ None.
 - Names that differ only in case, or in spaces at their ends, are the same name. A name needs a
   character that can be seen by itself, and can't have control characters. Names that only look alike
   are different names.
+- A refused name's message says whether it's the first, second or third `--style`. If nothing in the name
+  can be seen, it says that it's blank. Otherwise it gives the first character that isn't allowed, as in
+  `U+200E`, or the byte if that isn't UTF-8. Such a name in a fourth `--style` is refused as one too many.
 - A `--style` or `--belief` with too few words or too many, or with a count that isn't a whole number, is
   refused with its own name, `NAME SUCCESSES FAILURES` and a reminder about quotes. That includes a
   negative count, and `--style=NAME`. The first such slip is reported ahead of any other mistake.

@@ -280,7 +280,7 @@ test "a wrong command line exits with 2" with scenarios {
     expect run_command("--slots 5 {rivals} --belief photo 0 1")
       == refusal("the --belief for \"photo\" needs at least 1 success and 1 failure")
     expect run_command("--slots 5 {rivals} --style ' ' 0 0")
-      == refusal("a style's name can't be blank or have control characters")
+      == refusal("the name of the third --style is blank")
   })
 }
 
@@ -403,7 +403,7 @@ test "the refusal is about the first slip, whatever else is wrong" (line: FewTyp
 test "a style that's named with a zero-width space is refused as blank" with scenarios {
   with_tool(() => {
     expect run_command("--slots 5 {rivals} --style \u{200b} 9 0")
-      == refusal("a style's name can't be blank or have control characters")
+      == refusal("the name of the third --style is blank")
   })
 }
 

@@ -1,4 +1,5 @@
 // The styles as the user enters them: a name, a record and perhaps a starting belief.
+import system
 import unicode
 import ./belief { Belief, Beliefs }
 
@@ -10,9 +11,12 @@ pub data Style { name: Text, successes: u32, failures: u32, start: Belief }
 
 pub type Styles = List<Style> where 2 <= it.size <= 3
 
+pub type Place = first | second | third
+pub type Flaw = blank | wrong_char(Char)
+
 pub type Problem =
   | wrong_style_count
-  | unprintable_name
+  | unprintable_name(Place, Flaw)
   | repeated_style(Text)
   | repeated_belief(Text)
   | unknown_style(Text)
@@ -21,11 +25,22 @@ pub type Problem =
 pub fn Problem.message(self) -> Text {
   match self {
     :wrong_style_count => "give --style two or three times"
-    :unprintable_name => "a style's name can't be blank or have control characters"
+    :unprintable_name(place, flaw) => "the name of the {place.name} --style {flaw.message()}"
     :repeated_style(name) => "\"{name}\" has more than one --style"
     :repeated_belief(name) => "\"{name}\" has more than one --belief"
     :unknown_style(name) => "\"{name}\" has a --belief but no --style"
     :empty_belief(name) => "the --belief for \"{name}\" needs at least 1 success and 1 failure"
+  }
+}
+
+fn Flaw.message(self) -> Text {
+  :wrong_char(c) = self else return "is blank"
+
+  // A byte that isn't UTF-8 arrives as a stand-in character, whose code the user never typed.
+  if system.raw_name_bytes("{c}") is [byte] and byte >= 0x80 {
+    "has the byte 0x{byte.hex(2).upper_ascii()}, which isn't UTF-8"
+  } else {
+    "has the character U+{Int(c).hex(4).upper_ascii()}, which isn't allowed"
   }
 }
 
@@ -53,12 +68,22 @@ pub fn combine(records: [Entry], beliefs: [Entry]) -> Styles uses nothing {
       and (every record in records { is_printable(record.0) })
       and every belief in beliefs { is_usable(belief, records) })
 
+  // A name that's refused is the first with a flaw, and the refusal has its place and its own flaw.
+  claim if fails Problem.unprintable_name(place, flaw) {
+    Int(place) < records.size
+      and flaw_in(records[Int(place)].0) == flaw
+      and every record in records[..Int(place)] { is_printable(record.0) }
+  }
+
   var styles = Map<Text, Style>()
   for done, (name, successes, failures) in records {
     invariant holds_records(styles, records[..done]) and has_distinct_names(records[..done])
     invariant every _, style in styles { style.start == open_mind and is_printable(style.name) }
 
-    if not is_printable(name) { fail Problem.unprintable_name }
+    if flaw_in(name) is some(flaw) {
+      place = Place.all.get(done) else fail Problem.wrong_style_count
+      fail Problem.unprintable_name(place, flaw)
+    }
 
     key = unicode.name_key(name)
     if styles.has(key) { fail Problem.repeated_style(name) }
@@ -87,8 +112,9 @@ pub fn combine(records: [Entry], beliefs: [Entry]) -> Styles uses nothing {
   Styles.of(styles.values()) else fail Problem.wrong_style_count
 }
 
-fn is_printable(name: Str) -> Bool {
-  name.chars.any(c => is_visible(c)) and not name.chars.any(c => c.is_unsafe_to_print())
+fn flaw_in(name: Str) -> Flaw? {
+  if not name.chars.any(c => is_visible(c)) { return :blank }
+  :wrong_char(try name.chars.first_where(c => c.is_unsafe_to_print()))
 }
 
 // Unicode counts this as a symbol, but it has no dots.
@@ -100,6 +126,8 @@ fn is_visible(c: Char) -> Bool {
     and not unicode.is_default_ignorable(c)
     and c != blank_braille
 }
+
+spec fn is_printable(name: Str) -> Bool { flaw_in(name) is none }
 
 spec fn is_same_name(a: Str, b: Str) -> Bool { unicode.name_key(a) == unicode.name_key(b) }
 

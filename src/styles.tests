@@ -29,7 +29,9 @@ test "there are two or three styles" {
 
 test "names can be told apart in the report" {
   expect combine(two + [("Photo", 0, 0)], []) fails :repeated_style("Photo")
-  expect combine(two + [(each("", " ", "a\nb", "\u{1b}[2J"), 0, 0)], []) fails :unprintable_name
+  expect combine(two + [(each("", " ", "a\nb", "\u{1b}[2J"), 0, 0)], []) fails :unprintable_name(
+    :third, _,
+  )
 }
 
 fn chars_with(properties: [Str]) -> List<Char> {
@@ -51,7 +53,7 @@ fn blank_chars() -> List<Char> {
 }
 
 fn is_accepted(name: Str) -> Bool {
-  _ = combine([("other", 0, 0), (name, 0, 0)], []) catch :unprintable_name { return false }
+  _ = combine([("other", 0, 0), (name, 0, 0)], []) catch :unprintable_name(_, _) { return false }
   true
 }
 
@@ -93,6 +95,15 @@ test "a refused name is pointed out, with its first wrong character or as blank"
       expect refusal_of(name, place) == "{start} has the character U+{code}, which isn't allowed"
     }
   }
+}
+
+test "a byte that isn't UTF-8 is pointed out as that byte" {
+  expect refusal_of(system.decode_file_name(['c', 'a', 'f', 0xe9]), 0)
+    == "the name of the first --style has the byte 0xE9, which isn't UTF-8"
+}
+
+test "a fourth style is one too many, whatever its name" {
+  expect combine(two + [("poll", 0, 0), (each("", "a\n"), 0, 0)], []) fails :wrong_style_count
 }
 
 test "no belief is dropped or adjusted in silence" {
