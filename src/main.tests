@@ -248,6 +248,21 @@ test "each figure follows its name when the styles are reordered" (
   })
 }
 
+fn gain_of(arguments: Str) -> Text {
+  run_command("{arguments} --summary").stdout.lines()[2].trim_prefix("Gain over taking turns: ")
+}
+
+test "the help warns that the order of the styles can change the gain" with scenarios {
+  with_tool(() => {
+    expect gain_of("--slots 4 --style photo 8 2 --style video 2 8 --style poll 2 8") == "1.0000"
+    expect gain_of("--slots 4 --style video 2 8 --style poll 2 8 --style photo 8 2") == "1.5000"
+
+    help = run_command("--help").stdout.replace("\n", " ")
+    expect help.contains("Taking turns starts with the first style entered")
+    expect help.contains("the order can change the gain when the slots don't divide evenly")
+  })
+}
+
 test "it warns only above 30,000 posts, real and imagined" with scenarios {
   set_time_limit(120s)
   with_tool(() => {
