@@ -263,6 +263,25 @@ test "the help warns that the order of the styles can change the gain" with scen
   })
 }
 
+test "the order doesn't change the gain when the slots divide evenly" (
+  small: SmallBeliefs,
+  has_two_rounds: Bool,
+  batch: SmallCount?,
+) with scenarios {
+  var options = "--slots {small.counts.size * if has_two_rounds { 2 } else { 1 }}"
+  if batch is some(size) { options.add(" --batch {size}") }
+  var styles = List<Text>()
+  for at, (successes, failures) in small.counts {
+    styles.push("--style s{at} {successes} {failures}")
+  }
+
+  with_tool(() => {
+    gain = gain_of("{options} {styles.join(" ")}")
+    expect gain_of("{options} {styles.reversed().join(" ")}") == gain
+    expect gain_of("{options} {styles[1..].join(" ")} {styles[0]}") == gain
+  })
+}
+
 test "it warns only above 30,000 posts, real and imagined" with scenarios {
   set_time_limit(120s)
   with_tool(() => {
