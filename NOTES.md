@@ -27,7 +27,8 @@ None.
 ## Other rules
 - Thirty limits the slots that remain. Earlier results don't count against it.
 - A starting belief is a whole number of imagined successes and of imagined failures, each from 1 up.
-- Taking turns goes in the order that the styles were entered, starting with the first.
+- Taking turns goes in the order that the styles were entered, starting with the first, so the order can
+  change the gain when the slots don't divide evenly.
 - Without batches, the style that was entered first runs next in an exact tie, and the others are named.
 - `--batch` takes whole numbers from 1 to 30, written in digits alone and joined by commas. Anything
   else is refused, even in a size that wouldn't be used, and so is a second `--batch`.

@@ -38,6 +38,10 @@ if next" is the successes to expect in all the remaining slots, if that style ru
 follow the advice from then on. After each post, run it again with the new result and one slot fewer.
 It saves nothing.
 
+Taking turns starts with the first style entered, so the order can change the gain when the slots don't
+divide evenly among the styles. `--slots 4 --style photo 8 2 --style video 2 8 --style poll 2 8` gives a
+gain of 1.0000, and 1.5000 with photo last. To get the same gain as a colleague, use the same order.
+
 Each style starts from the belief that every success rate is equally likely. To say more, give a
 `--belief` as imagined successes and failures, at least 1 of each. Here polls are thought to succeed
 about 2 times in 10, and the advice changes to photo. `--brief` leaves out the fractions, which get
@@ -122,7 +126,8 @@ These are proved, for every input that the program accepts. *Identical* styles h
 the same starting belief.
 - **What you entered.** Each style is judged by its own record plus its own starting belief, which is 1:1
   unless you give one. Styles are refused only if there aren't two or three, a name is unprintable or
-  repeated, or a belief is repeated, has a zero or names no style. Those are always refused.
+  repeated, or a belief is repeated, has a zero or names no style. Those are always refused. When a name is
+  refused as unprintable, the style that's picked out is the first with such a name.
 - **The advice without batches.** Following it expects exactly the successes that are reported. No other
   way of choosing posts expects more, however it reacts to results. An exact tie goes to the style that
   was entered first, and the others in it are named.
@@ -164,11 +169,12 @@ The proofs stop at these, which are only tested:
   share in which that style's rate is highest. The chances are compared with direct integration for up to
   several hundred posts of each style.
 - Turning the command line into names, numbers and batch sizes, which names count as the same or as
-  unprintable, the wording of refusals, and the warning about long records. Every character that Unicode
-  counts as a space or as invisible is tried as a name.
+  unprintable and why, finding the first slip in a `--style` or `--belief`, the wording of refusals, and the
+  warning about long records. Every character that Unicode counts as a space or as invisible is tried as a name.
 - Putting a fraction in lowest terms, writing an exact or a rounded value as digits, the tables' headings
   and layout, the line that lists the batches, and the line that says no slots remain. Whole reports are
   checked word for word, for two and three styles, with each of the three winning, with a tie and in batches.
+- That the order of the styles doesn't change the gain when the slots divide evenly.
 - That `--batch 1` picks the same style as no `--batch` does, and costs nothing.
 - That a summary with equal chances still gives the points to those that lost the most, unless that would
   part the equal ones or reverse an order.

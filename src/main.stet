@@ -19,6 +19,9 @@ type SizesText = Text
 
 // Says which of two or three styles to post next, so as to expect the most successes.
 // For example: nextpost --slots 20 --style photo 3 1 --style video 1 2
+// A name with spaces needs quotes, as in --style "short video" 3 1
+// It also gives the gain over taking turns. Taking turns starts with the first style entered, so
+// the order can change the gain when the slots don't divide evenly among the styles.
 // If you schedule several posts before you see their results, add --batch to split each batch
 // among the styles. The last size repeats and the final batch shrinks to fit, so 15 slots with
 // --batch 3,5 are 3, 5, 5, 2. After a batch, run it again with its results added to each --style,
