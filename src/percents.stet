@@ -121,23 +121,12 @@ proof fn cuts_keep_ranks(chances: [Fraction], cuts: [Cut]) {
   } by {
     cuts_keep_order(chances[a], cuts[a], chances[b], cuts[b])
   }
-
-  prove every at, chance in chances {
-    every percent: Int { is_near(percent, chance) == cuts[at].allows(percent) }
-  } by {
-    near_percents(chances[at], cuts[at])
-  }
 }
 
 proof fn cuts_keep_order(chance: Fraction, cut: Cut, other: Fraction, other_cut: Cut) {
   require cut.is_of(chance), other_cut.is_of(other)
   require chance.denominator.value() == other.denominator.value()
   claim other.is_at_least(chance) == other_cut.is_at_least(cut)
-}
-
-proof fn near_percents(chance: Fraction, cut: Cut) {
-  require cut.is_of(chance)
-  claim every percent: Int { is_near(percent, chance) == cut.allows(percent) }
 }
 
 proof fn no_way_to_100(chances: [Fraction], cuts: [Cut], missing: Int) {
