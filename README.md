@@ -170,7 +170,8 @@ The proofs stop at these, which are only tested:
   several hundred posts of each style.
 - Turning the command line into names, numbers and batch sizes, which names count as the same or as
   unprintable and why, finding the first slip in a `--style` or `--belief`, the wording of refusals, and the
-  warning about long records. Every character that Unicode counts as a space or as invisible is tried as a name.
+  warning about long records. Every character that Unicode counts as a space or as invisible is tried as a
+  name.
 - Putting a fraction in lowest terms, writing an exact or a rounded value as digits, the tables' headings
   and layout, the line that lists the batches, and the line that says no slots remain. Whole reports are
   checked word for word, for two and three styles, with each of the three winning, with a tie and in batches.

@@ -386,11 +386,27 @@ fn Typed.is_slip(self) -> Bool {
   not (@name.is_one_word and @counts.are_two_whole)
 }
 
+// An option with nothing after it takes the next option as its name, if that has just two counts.
+fn make_one_entry(first: Typed, second: Typed) -> Bool {
+  has_two_counts = (second.name == :missing and second.counts.are_two_whole)
+    or (second.name, second.counts) is (:number, :one)
+  (first.name, first.counts, first.next) is (:missing, :missing, :nothing) and has_two_counts
+}
+
+fn option_with_slip(line: [Typed]) -> Text? {
+  if line is [first, second, ..] and make_one_entry(first, second) {
+    return option_with_slip(line[2..])
+  }
+
+  typed = try line.first()
+  if typed.is_slip() { Text(typed.option()) } else { option_with_slip(line[1..]) }
+}
+
 fn expect_first_slip(line: [Typed]) {
   parts = line.map(it => "{it.option()} {it.name.words} {it.counts.words} {it.next.words}")
   ran = run_command(parts.join(" "))
-  if line.first_where(typed => typed.is_slip()) is some(first) {
-    expect ran == slip_in(first.option())
+  if option_with_slip(line) is some(option) {
+    expect ran == slip_in(option)
   } else {
     expect not ran.stderr.contains("NAME SUCCESSES FAILURES")
   }
@@ -427,6 +443,9 @@ test "a style's name can still look like an option" with scenarios {
     for name in ["--style", "--belief", "--help", "--", "-5"] {
       expect first_line("--slots 1 --style {name} +9 -0 {rivals}") == "Run next: {name}"
     }
+
+    expect run_command("--style --style 10 3 --batch")
+      == refusal("--batch needs a value after it: SIZES")
   })
 }
 
