@@ -4,13 +4,24 @@ import ./examples { SmallBeliefs, SmallCount }
 
 const rivals = "--style photo 3 1 --style video 1 2"
 
-fn with_tool(scene: fn()) { scenarios.run(main, autostart: false, scene) }
+with scenarios
+
+fn run(arguments: Str) -> CommandResult {
+  var ran = CommandResult {}
+  scenarios.run(main, autostart: false, () => { ran = run_command(arguments) })
+  ran
+}
+
+// It has to print just this, with no message, and exit with 0.
+fn expect_output(arguments: Str, expected: Str) {
+  expect run(arguments) == CommandResult { stdout: expected }
+}
 
 fn refusal(message: Str) -> CommandResult {
   CommandResult { exit_code: 2, stderr: "nextpost: {message} (see --help)\n" }
 }
 
-test "the whole report" with scenarios {
+test "the whole report" {
   expected = """
     Run next: photo
 
@@ -32,16 +43,15 @@ test "the whole report" with scenarios {
       gain over taking turns: 1777560431/647292646
 
     """
-  with_tool(() => {
-    expect run_command("--slots 20 {rivals}") == CommandResult { stdout: expected }
-    brief = run_command("--slots 20 {rivals} --brief").stdout
-    expect brief == expected.cut_text("\nExact values").0
-  })
+  expect_output("--slots 20 {rivals}", expected)
+  expect_output("--slots 20 {rivals} --brief", expected.cut_text("\nExact values").0)
 }
 
 // The next three reports were worked out separately, in Python's fractions.
-test "the whole report, when the third style wins" with scenarios {
-  expected = """
+test "the whole report, when the third style wins" {
+  arguments = "--slots 8 --belief poll 2 3 --style photo 2 3 --style video 1 4 --style poll 1 0"
+    + " --belief video 3 2"
+  expect_output(arguments, """
     Run next: poll
 
     Style  Successes  Failures  Belief  Chance best  Expected if next
@@ -64,17 +74,12 @@ test "the whole report, when the third style wins" with scenarios {
       expected successes: 698527/168168
       gain over taking turns: 561707/840840
 
-    """
-  arguments = "--slots 8 --belief poll 2 3 --style photo 2 3 --style video 1 4 --style poll 1 0"
-    + " --belief video 3 2"
-  with_tool(() => {
-    expect run_command(arguments) == CommandResult { stdout: expected }
-  })
+    """)
 }
 
-test "the whole report, when the second style wins and isn't the likeliest to be best"
-    with scenarios {
-  expected = """
+test "the whole report, when the second style wins and isn't the likeliest to be best" {
+  arguments = "--slots 7 --style photo 11 8 --style video 0 0 --style poll 2 6"
+  expect_output(arguments, """
     Run next: video
 
     Style  Successes  Failures  Belief  Chance best  Expected if next
@@ -97,15 +102,12 @@ test "the whole report, when the second style wins and isn't the likeliest to be
       expected successes: 8403/1960
       gain over taking turns: 1907/1960
 
-    """
-  arguments = "--slots 7 --style photo 11 8 --style video 0 0 --style poll 2 6"
-  with_tool(() => {
-    expect run_command(arguments) == CommandResult { stdout: expected }
-  })
+    """)
 }
 
-test "the whole report, when different records add up to the same belief" with scenarios {
-  expected = """
+test "the whole report, when different records add up to the same belief" {
+  arguments = "--slots 5 --style photo 0 2 --style video 3 1 --style poll 0 0 --belief poll 4 2"
+  expect_output(arguments, """
     Run next: video (exactly tied with poll)
 
     Style  Successes  Failures  Belief  Chance best  Expected if next
@@ -128,86 +130,75 @@ test "the whole report, when different records add up to the same belief" with s
       expected successes: 662/189
       gain over taking turns: 379/378
 
+    """)
+}
+
+test "with no slots left, it reports just the chances" {
+  expect_output(
+    "--slots 0 {rivals}",
     """
-  arguments = "--slots 5 --style photo 0 2 --style video 3 1 --style poll 0 0 --belief poll 4 2"
-  with_tool(() => {
-    expect run_command(arguments) == CommandResult { stdout: expected }
-  })
+      No slots remain, so there's no next post.
+
+      Style  Successes  Failures  Belief  Chance best
+      photo          3         1     1:1       83.33%
+      video          1         2     1:1       16.67%
+
+      Exact values
+        chance that photo is best: 5/6
+        chance that video is best: 1/6
+
+      """,
+  )
 }
 
-test "with no slots left, it reports just the chances" with scenarios {
-  expected = """
-    No slots remain, so there's no next post.
-
-    Style  Successes  Failures  Belief  Chance best
-    photo          3         1     1:1       83.33%
-    video          1         2     1:1       16.67%
-
-    Exact values
-      chance that photo is best: 5/6
-      chance that video is best: 1/6
-
+test "a post that's nearly sure to succeed doesn't look certain" {
+  expect_output(
+    "--slots 1 --style a 0 1 --style b 0 0 --belief b 20000 1 --brief",
     """
-  with_tool(() => {
-    expect run_command("--slots 0 {rivals}") == CommandResult { stdout: expected }
-  })
+      Run next: b
+
+      Style  Successes  Failures   Belief  Chance best  Expected if next
+      a              0         1      1:1       <0.01%            0.3333
+      b              0         0  20000:1      >99.99%           >0.9999
+
+      Expected successes in 1 slot
+        following the advice  >0.9999
+        taking turns           0.3333
+        sticking with a        0.3333
+        sticking with b       >0.9999
+      Gain over taking turns   0.6666
+
+      """,
+  )
 }
 
-test "a post that's nearly sure to succeed doesn't look certain" with scenarios {
-  expected = """
-    Run next: b
+fn first_line(arguments: Str) -> Text { run(arguments).stdout.cut('\n').0 }
 
-    Style  Successes  Failures   Belief  Chance best  Expected if next
-    a              0         1      1:1       <0.01%            0.3333
-    b              0         0  20000:1      >99.99%           >0.9999
-
-    Expected successes in 1 slot
-      following the advice  >0.9999
-      taking turns           0.3333
-      sticking with a        0.3333
-      sticking with b       >0.9999
-    Gain over taking turns   0.6666
-
-    """
-  with_tool(() => {
-    expect run_command("--slots 1 --style a 0 1 --style b 0 0 --belief b 20000 1 --brief")
-      == CommandResult { stdout: expected }
-  })
+test "ties are named" {
+  expect first_line("--slots 5 --style a 0 0 --style b 0 0 --style c 0 0")
+    == "Run next: a (exactly tied with b and c)"
+  expect first_line("--slots 5 --style a 2 1 --style b 0 4 --style c 2 1")
+    == "Run next: a (exactly tied with c)"
+  expect first_line("--slots 1 --style a 0 1 --style b 9 9 --style c 0 0")
+    == "Run next: b (exactly tied with c)"
+  expect first_line("--slots 5 --style a 0 4 --style b 2 1 --style c 2 1")
+    == "Run next: b (exactly tied with c)"
 }
 
-fn first_line(arguments: Str) -> Text { run_command(arguments).stdout.cut('\n').0 }
-
-test "ties are named" with scenarios {
-  with_tool(() => {
-    expect first_line("--slots 5 --style a 0 0 --style b 0 0 --style c 0 0")
-      == "Run next: a (exactly tied with b and c)"
-    expect first_line("--slots 5 --style a 2 1 --style b 0 4 --style c 2 1")
-      == "Run next: a (exactly tied with c)"
-    expect first_line("--slots 1 --style a 0 1 --style b 9 9 --style c 0 0")
-      == "Run next: b (exactly tied with c)"
-    expect first_line("--slots 5 --style a 0 4 --style b 2 1 --style c 2 1")
-      == "Run next: b (exactly tied with c)"
-  })
+test "a starting belief counts as that many results" {
+  believed = run("--slots 5 {rivals} --belief video 9 1").stdout
+  seen = run("--slots 5 --style photo 3 1 --style video 9 2").stdout
+  expect believed.starts_with("Run next: video\n")
+  expect believed.contains("video          1         2     9:1 ")
+  expect believed.cut_text("Expected successes").1 == seen.cut_text("Expected successes").1
 }
 
-test "a starting belief counts as that many results" with scenarios {
-  with_tool(() => {
-    believed = run_command("--slots 5 {rivals} --belief video 9 1").stdout
-    seen = run_command("--slots 5 --style photo 3 1 --style video 9 2").stdout
-    expect believed.starts_with("Run next: video\n")
-    expect believed.contains("video          1         2     9:1 ")
-    expect believed.cut_text("Expected successes").1 == seen.cut_text("Expected successes").1
-  })
-}
-
-test "renaming the styles or reordering the beliefs changes no number" with scenarios {
-  with_tool(() => {
-    original = run_command("--slots 9 {rivals} --belief photo 1 4 --belief video 2 1").stdout
-    renamed = run_command(
-      "--belief album 2 1 --belief words 1 4 --slots 9 --style words 3 1 --style album 1 2"
-    ).stdout
-    expect renamed.replace("words", "photo").replace("album", "video") == original
-  })
+test "renaming the styles or reordering the beliefs changes no number" {
+  original = run("--slots 9 {rivals} --belief photo 1 4 --belief video 2 1").stdout
+  renamed = run(
+    "--belief album 2 1 --belief words 1 4 --slots 9 --style words 3 1 --style album 1 2"
+  ).stdout
+  expect renamed.replace("words", "photo").replace("album", "video") == original
 }
 
 type FewSlots = Int where 0 <= it <= 5
@@ -227,7 +218,7 @@ fn lines_in_any_order(slots: Int, styles: [(Text, Entered)]) -> List<Text> {
     arguments.add(" --belief {name} {style.imagined_successes} {style.imagined_failures}")
   }
 
-  ran = run_command(arguments)
+  ran = run(arguments)
   expect ran.exit_code == 0 and ran.stderr == ""
   ran.stdout.lines()
     .filter(line => not line.contains("taking turns") and not line.contains("exactly tied"))
@@ -240,34 +231,30 @@ test "each figure follows its name when the styles are reordered" (
   b: Entered,
   c: Entered,
   slots: FewSlots,
-) with scenarios {
-  with_tool(() => {
-    original = lines_in_any_order(slots, [("a", a), ("b", b), ("c", c)])
-    expect lines_in_any_order(slots, [("b", b), ("a", a), ("c", c)]) == original
-    expect lines_in_any_order(slots, [("c", c), ("a", a), ("b", b)]) == original
-  })
+) {
+  original = lines_in_any_order(slots, [("a", a), ("b", b), ("c", c)])
+  expect lines_in_any_order(slots, [("b", b), ("a", a), ("c", c)]) == original
+  expect lines_in_any_order(slots, [("c", c), ("a", a), ("b", b)]) == original
 }
 
 fn gain_of(arguments: Str) -> Text {
-  run_command("{arguments} --summary").stdout.lines()[2].trim_prefix("Gain over taking turns: ")
+  run("{arguments} --summary").stdout.lines()[2].trim_prefix("Gain over taking turns: ")
 }
 
-test "the help warns that the order of the styles can change the gain" with scenarios {
-  with_tool(() => {
-    expect gain_of("--slots 4 --style photo 8 2 --style video 2 8 --style poll 2 8") == "1.0000"
-    expect gain_of("--slots 4 --style video 2 8 --style poll 2 8 --style photo 8 2") == "1.5000"
+test "the help warns that the order of the styles can change the gain" {
+  expect gain_of("--slots 4 --style photo 8 2 --style video 2 8 --style poll 2 8") == "1.0000"
+  expect gain_of("--slots 4 --style video 2 8 --style poll 2 8 --style photo 8 2") == "1.5000"
 
-    help = run_command("--help").stdout.replace("\n", " ")
-    expect help.contains("Taking turns starts with the first style entered")
-    expect help.contains("the order can change the gain when the slots don't divide evenly")
-  })
+  help = run("--help").stdout.replace("\n", " ")
+  expect help.contains("Taking turns starts with the first style entered")
+  expect help.contains("the order can change the gain when the slots don't divide evenly")
 }
 
 test "the order doesn't change the gain when the slots divide evenly" (
   small: SmallBeliefs,
   has_two_rounds: Bool,
   batch: SmallCount?,
-) with scenarios {
+) {
   var options = "--slots {small.counts.size * if has_two_rounds { 2 } else { 1 }}"
   if batch is some(size) { options.add(" --batch {size}") }
   var styles = List<Text>()
@@ -275,47 +262,41 @@ test "the order doesn't change the gain when the slots divide evenly" (
     styles.push("--style s{at} {successes} {failures}")
   }
 
-  with_tool(() => {
-    gain = gain_of("{options} {styles.join(" ")}")
-    expect gain_of("{options} {styles.reversed().join(" ")}") == gain
-    expect gain_of("{options} {styles[1..].join(" ")} {styles[0]}") == gain
-  })
+  gain = gain_of("{options} {styles.join(" ")}")
+  expect gain_of("{options} {styles.reversed().join(" ")}") == gain
+  expect gain_of("{options} {styles[1..].join(" ")} {styles[0]}") == gain
 }
 
-test "it warns only above 30,000 posts, real and imagined" with scenarios {
+test "it warns only above 30,000 posts, real and imagined" {
   set_time_limit(120s)
-  with_tool(() => {
-    arguments = "--slots 0 --brief --style a 0 0 --style b 0 20000 --belief b 1"
-    expect run_command("{arguments} 9997").stderr == ""
-    warned = run_command("{arguments} 9998")
-    expect warned.stderr == "nextpost: exact chances for so many posts may take a long time\n"
-    expect warned.exit_code == 0 and warned.stdout.contains(">99.99%")
-    expect run_command("{arguments} 9998 --summary").stderr == warned.stderr
-  })
+  arguments = "--slots 0 --brief --style a 0 0 --style b 0 20000 --belief b 1"
+  expect run("{arguments} 9997").stderr == ""
+  warned = run("{arguments} 9998")
+  expect warned.stderr == "nextpost: exact chances for so many posts may take a long time\n"
+  expect warned.exit_code == 0 and warned.stdout.contains(">99.99%")
+  expect run("{arguments} 9998 --summary").stderr == warned.stderr
 }
 
-test "a wrong command line exits with 2" with scenarios {
-  with_tool(() => {
-    expect run_command(rivals) == refusal("--slots is needed")
-    expect run_command("--slots 31 {rivals}") == refusal("--slots: has to be from 0 to 30")
-    expect run_command("--slots -1 {rivals}") == refusal("--slots: has to be from 0 to 30")
-    expect run_command("--slots 1 --slots 2 {rivals}") == refusal("--slots was given twice")
-    expect run_command("--slots 5 --style a 0 0") == refusal("give --style two or three times")
-    expect run_command("--slots 5 {rivals} --style poll -1 0") == slip_in("--style")
-    expect run_command("--slots 5 {rivals} --style poll 4294967296 0")
-      == refusal("--style must be from 0 to 4294967295")
-    expect run_command("--slots 5 {rivals} --belief photo 0.5 0.5") == slip_in("--belief")
-    expect run_command("--slots 5 {rivals} --belief poll 1 1")
-      == refusal("\"poll\" has a --belief but no --style")
-    expect run_command("--slots 5 {rivals} --style PHOTO 1 1")
-      == refusal("\"PHOTO\" has more than one --style")
-    expect run_command("--slots 5 {rivals} --belief photo 1 1 --belief photo 1 1")
-      == refusal("\"photo\" has more than one --belief")
-    expect run_command("--slots 5 {rivals} --belief photo 0 1")
-      == refusal("the --belief for \"photo\" needs at least 1 success and 1 failure")
-    expect run_command("--slots 5 {rivals} --style ' ' 0 0")
-      == refusal("the name of the third --style is blank")
-  })
+test "a wrong command line exits with 2" {
+  expect run(rivals) == refusal("--slots is needed")
+  expect run("--slots 31 {rivals}") == refusal("--slots: has to be from 0 to 30")
+  expect run("--slots -1 {rivals}") == refusal("--slots: has to be from 0 to 30")
+  expect run("--slots 1 --slots 2 {rivals}") == refusal("--slots was given twice")
+  expect run("--slots 5 --style a 0 0") == refusal("give --style two or three times")
+  expect run("--slots 5 {rivals} --style poll -1 0") == slip_in("--style")
+  expect run("--slots 5 {rivals} --style poll 4294967296 0")
+    == refusal("--style must be from 0 to 4294967295")
+  expect run("--slots 5 {rivals} --belief photo 0.5 0.5") == slip_in("--belief")
+  expect run("--slots 5 {rivals} --belief poll 1 1")
+    == refusal("\"poll\" has a --belief but no --style")
+  expect run("--slots 5 {rivals} --style PHOTO 1 1")
+    == refusal("\"PHOTO\" has more than one --style")
+  expect run("--slots 5 {rivals} --belief photo 1 1 --belief photo 1 1")
+    == refusal("\"photo\" has more than one --belief")
+  expect run("--slots 5 {rivals} --belief photo 0 1")
+    == refusal("the --belief for \"photo\" needs at least 1 success and 1 failure")
+  expect run("--slots 5 {rivals} --style ' ' 0 0")
+    == refusal("the name of the third --style is blank")
 }
 
 fn slip_in(option: Str) -> CommandResult {
@@ -325,14 +306,12 @@ fn slip_in(option: Str) -> CommandResult {
   )
 }
 
-test "a slip in a style or a belief is refused with what to type" with scenarios {
-  with_tool(() => {
-    expect run_command("--slots 5 --style photo 3 --style video 0 0") == slip_in("--style")
-    expect run_command("--slots 5 --style short video 3 1 --style photo 0 0") == slip_in("--style")
-    expect run_command("--slots 5 {rivals} --belief video 2 --summary") == slip_in("--belief")
-    expect run_command("--slots 5 --belief video 2 --style photo 3 1 --style video 0 0")
-      == slip_in("--belief")
-  })
+test "a slip in a style or a belief is refused with what to type" {
+  expect run("--slots 5 --style photo 3 --style video 0 0") == slip_in("--style")
+  expect run("--slots 5 --style short video 3 1 --style photo 0 0") == slip_in("--style")
+  expect run("--slots 5 {rivals} --belief video 2 --summary") == slip_in("--belief")
+  expect run("--slots 5 --belief video 2 --style photo 3 1 --style video 0 0")
+    == slip_in("--belief")
 }
 
 table Name | words: Str    | is_one_word: Bool = true {
@@ -404,7 +383,7 @@ fn option_with_slip(line: [Typed]) -> Text? {
 
 fn expect_first_slip(line: [Typed]) {
   parts = line.map(it => "{it.option()} {it.name.words} {it.counts.words} {it.next.words}")
-  ran = run_command(parts.join(" "))
+  ran = run(parts.join(" "))
   if option_with_slip(line) is some(option) {
     expect ran == slip_in(option)
   } else {
@@ -412,63 +391,52 @@ fn expect_first_slip(line: [Typed]) {
   }
 }
 
-test "every kind of slip is explained, and nothing else is called one" with scenarios {
-  with_tool(() => {
-    for name in Name.all {
-      for counts in Counts.all {
-        for next in Other.all {
-          expect_first_slip([Typed { is_belief: false, name, counts, next }])
-        }
+test "every kind of slip is explained, and nothing else is called one" {
+  for name in Name.all {
+    for counts in Counts.all {
+      for next in Other.all {
+        expect_first_slip([Typed { is_belief: false, name, counts, next }])
       }
     }
-  })
+  }
 }
 
-test "a word that starts with a dash is one too many unless it looks like an option"
-    with scenarios {
-  with_tool(() => {
-    for word in ["-", "-5", "-.5", "'- a'"] {
-      expect run_command("--slots 5 {word} {rivals}") == refusal("it doesn't take any operands")
-      expect run_command("--slots 5 {rivals} {word}") == slip_in("--style")
-    }
+test "a word that starts with a dash is one too many unless it looks like an option" {
+  for word in ["-", "-5", "-.5", "'- a'"] {
+    expect run("--slots 5 {word} {rivals}") == refusal("it doesn't take any operands")
+    expect run("--slots 5 {rivals} {word}") == slip_in("--style")
+  }
 
-    expect run_command("--slots 5 {rivals} -.x") == refusal("unknown option -.")
-    expect run_command("--slots 5 {rivals} -- --style") == refusal("it doesn't take any operands")
-    expect run_command("--slots 5 {rivals} --belief=photo 2 2") == slip_in("--belief")
-  })
+  expect run("--slots 5 {rivals} -.x") == refusal("unknown option -.")
+  expect run("--slots 5 {rivals} -- --style") == refusal("it doesn't take any operands")
+  expect run("--slots 5 {rivals} --belief=photo 2 2") == slip_in("--belief")
 }
 
-test "a style's name can still look like an option" with scenarios {
-  with_tool(() => {
-    for name in ["--style", "--belief", "--help", "--", "-5"] {
-      expect first_line("--slots 1 --style {name} +9 -0 {rivals}") == "Run next: {name}"
-    }
+test "a style's name can still look like an option" {
+  for name in ["--style", "--belief", "--help", "--", "-5"] {
+    expect first_line("--slots 1 --style {name} +9 -0 {rivals}") == "Run next: {name}"
+  }
 
-    expect run_command("--style --style 10 3 --batch")
-      == refusal("--batch needs a value after it: SIZES")
-  })
+  expect run("--style --style 10 3 --batch") == refusal("--batch needs a value after it: SIZES")
 }
 
-test "the refusal is about the first slip, whatever else is wrong" (line: FewTyped) with scenarios {
-  with_tool(() => expect_first_slip(line))
+test "the refusal is about the first slip, whatever else is wrong" (line: FewTyped) {
+  expect_first_slip(line)
 }
 
-test "a style that's named with a zero-width space is refused as blank" with scenarios {
-  with_tool(() => {
-    expect run_command("--slots 5 {rivals} --style \u{200b} 9 0")
-      == refusal("the name of the third --style is blank")
-  })
+test "a style that's named with a zero-width space is refused as blank" {
+  expect run("--slots 5 {rivals} --style \u{200b} 9 0")
+    == refusal("the name of the third --style is blank")
 }
 
-test "a pasted name is refused with its place and the character that can't be seen" with scenarios {
-  with_tool(() => {
-    expect run_command("--slots 5 --style photo 3 1 --style video\u{200e} 1 2")
-      == refusal("the name of the second --style has the character U+200E, which isn't allowed")
-  })
+test "a pasted name is refused with its place and the character that can't be seen" {
+  expect run("--slots 5 --style photo 3 1 --style video\u{200e} 1 2")
+    == refusal("the name of the second --style has the character U+200E, which isn't allowed")
 }
 
-test "the whole report in batches, when every split ties" with scenarios {
-  expected = """
+test "the whole report in batches, when every split ties" {
+  arguments = "--slots 4 --batch 2 --style photo 0 0 --style video 0 0"
+  expect_output(arguments, """
     Run next: 2 x photo (exactly tied with 2 other splits)
     Batches: 2, 2
 
@@ -496,15 +464,12 @@ test "the whole report in batches, when every split ties" with scenarios {
       gain over taking turns: 1/6
       cost of batching: 1/9
 
-    """
-  arguments = "--slots 4 --batch 2 --style photo 0 0 --style video 0 0"
-  with_tool(() => {
-    expect run_command(arguments) == CommandResult { stdout: expected }
-  })
+    """)
 }
 
-test "the whole report in batches, for thirty slots in fives" with scenarios {
-  expected = """
+test "the whole report in batches, for thirty slots in fives" {
+  arguments = "--slots 30 --batch 5 --style photo 0 0 --style video 0 0 --brief"
+  expect_output(arguments, """
     Run next: 3 x photo, 2 x video (exactly tied with 1 other split)
     Batches: 5, 5, 5, 5, 5, 5
 
@@ -527,15 +492,12 @@ test "the whole report in batches, for thirty slots in fives" with scenarios {
     Gain over taking turns   3.5189
     Cost of batching         0.4009
 
-    """
-  arguments = "--slots 30 --batch 5 --style photo 0 0 --style video 0 0 --brief"
-  with_tool(() => {
-    expect run_command(arguments) == CommandResult { stdout: expected }
-  })
+    """)
 }
 
-test "the whole report in batches of different sizes" with scenarios {
-  expected = """
+test "the whole report in batches of different sizes" {
+  arguments = "--slots 15 --batch 3,5 --style photo 3 2 --style video 1 1 --style poll 0 0"
+  expect_output(arguments, """
     Run next: 2 x photo, 1 x poll
     Batches: 3, 5, 5, 2
 
@@ -568,15 +530,12 @@ test "the whole report in batches of different sizes" with scenarios {
       gain over taking turns: 292200786203/188212784760
       cost of batching: 36600887584/117632990475
 
-    """
-  arguments = "--slots 15 --batch 3,5 --style photo 3 2 --style video 1 1 --style poll 0 0"
-  with_tool(() => {
-    expect run_command(arguments) == CommandResult { stdout: expected }
-  })
+    """)
 }
 
-test "the whole report in batches, when a style's best split is the fifth" with scenarios {
-  expected = """
+test "the whole report in batches, when a style's best split is the fifth" {
+  arguments = "--slots 15 --batch 5 --style photo 3 1 --style video 1 2 --style poll 0 0 --brief"
+  expect_output(arguments, """
     Run next: 5 x photo
     Batches: 5, 5, 5
 
@@ -601,15 +560,12 @@ test "the whole report in batches, when a style's best split is the fifth" with 
     Gain over taking turns   2.3195
     Cost of batching         0.2526
 
-    """
-  arguments = "--slots 15 --batch 5 --style photo 3 1 --style video 1 2 --style poll 0 0 --brief"
-  with_tool(() => {
-    expect run_command(arguments) == CommandResult { stdout: expected }
-  })
+    """)
 }
 
-test "the whole report in one batch that shrinks to fit" with scenarios {
-  expected = """
+test "the whole report in one batch that shrinks to fit" {
+  arguments = "--slots 4 --batch 7,2 --style photo 1 2 --style video 2 1 --style poll 2 1"
+  expect_output(arguments, """
     Run next: 4 x video (exactly tied with 4 other splits)
     Batches: 4
 
@@ -642,15 +598,12 @@ test "the whole report in one batch that shrinks to fit" with scenarios {
       gain over taking turns: 2/5
       cost of batching: 1/7
 
-    """
-  arguments = "--slots 4 --batch 7,2 --style photo 1 2 --style video 2 1 --style poll 2 1"
-  with_tool(() => {
-    expect run_command(arguments) == CommandResult { stdout: expected }
-  })
+    """)
 }
 
-test "the whole report in batches of one" with scenarios {
-  expected = """
+test "the whole report in batches of one" {
+  arguments = "--slots 6 --batch 1 --style photo 5 4 --style video 0 0 --belief video 2 2"
+  expect_output(arguments, """
     Run next: 1 x video
     Batches: 1, 1, 1, 1, 1, 1
 
@@ -677,214 +630,180 @@ test "the whole report in batches of one" with scenarios {
       gain over taking turns: 211/770
       cost of batching: 0
 
+    """)
+}
+
+test "with no slots left, a valid --batch changes nothing" {
+  expect_output(
+    "--slots 0 --batch 5 --style photo 1 2 --style video 0 0",
     """
-  arguments = "--slots 6 --batch 1 --style photo 5 4 --style video 0 0 --belief video 2 2"
-  with_tool(() => {
-    expect run_command(arguments) == CommandResult { stdout: expected }
-  })
+      No slots remain, so there's no next post.
+
+      Style  Successes  Failures  Belief  Chance best
+      photo          1         2     1:1       40.00%
+      video          0         0     1:1       60.00%
+
+      Exact values
+        chance that photo is best: 2/5
+        chance that video is best: 3/5
+
+      """,
+  )
 }
 
-test "with no slots left, a valid --batch changes nothing" with scenarios {
-  expected = """
-    No slots remain, so there's no next post.
-
-    Style  Successes  Failures  Belief  Chance best
-    photo          1         2     1:1       40.00%
-    video          0         0     1:1       60.00%
-
-    Exact values
-      chance that photo is best: 2/5
-      chance that video is best: 3/5
-
-    """
-  with_tool(() => {
-    expect run_command("--slots 0 --batch 5 --style photo 1 2 --style video 0 0")
-      == CommandResult { stdout: expected }
-  })
+test "ties between splits are counted, even beyond the five that are listed" {
+  expect first_line("--slots 6 --batch 6 --style a 0 0 --style b 0 0 --style c 0 0")
+    == "Run next: 6 x a (exactly tied with 27 other splits)"
 }
 
-test "ties between splits are counted, even beyond the five that are listed" with scenarios {
-  with_tool(() => {
-    expect first_line("--slots 6 --batch 6 --style a 0 0 --style b 0 0 --style c 0 0")
-      == "Run next: 6 x a (exactly tied with 27 other splits)"
-  })
-}
-
-test "a wrong --batch exits with 2, and is named" with scenarios {
+test "a wrong --batch exits with 2, and is named" {
   wrong = refusal("--batch: has to be whole numbers from 1 to 30, joined by commas with no spaces")
-  with_tool(() => {
-    for sizes in [
-      "5,0", "5,31", "0", "31", "-1", "2.5", "five", "5,", ",5", "3,,5", "'3, 5'", "''",
-    ] {
-      expect run_command("--slots 5 --batch {sizes} --style photo 1 2 --style video 0 0") == wrong
-      expect run_command("--slots 0 --batch {sizes} {rivals}") == wrong
-    }
+  for sizes in ["5,0", "5,31", "0", "31", "-1", "2.5", "five", "5,", ",5", "3,,5", "'3, 5'", "''"] {
+    expect run("--slots 5 --batch {sizes} --style photo 1 2 --style video 0 0") == wrong
+    expect run("--slots 0 --batch {sizes} {rivals}") == wrong
+  }
 
-    expect run_command("--slots 5 --batch 2 --batch 2 {rivals}")
-      == refusal("--batch was given twice")
-  })
+  expect run("--slots 5 --batch 2 --batch 2 {rivals}") == refusal("--batch was given twice")
 }
 
-test "sizes that a shell cut in two are refused, and --batch is named" with scenarios {
+test "sizes that a shell cut in two are refused, and --batch is named" {
   wrong = refusal("--batch: join the sizes by commas with no spaces")
-  with_tool(() => {
-    for batch in ["--batch 3, 5", "--batch 3 5", "--batch 3 ,5", "--batch=3, 5"] {
-      expect run_command("--slots 9 {batch} {rivals}") == wrong
-      expect run_command("--slots 9 {rivals} {batch}") == wrong
-    }
+  for batch in ["--batch 3, 5", "--batch 3 5", "--batch 3 ,5", "--batch=3, 5"] {
+    expect run("--slots 9 {batch} {rivals}") == wrong
+    expect run("--slots 9 {rivals} {batch}") == wrong
+  }
 
-    expect run_command("--batch 3 --slots 9 5 {rivals}") == refusal("it doesn't take any operands")
-  })
+  expect run("--batch 3 --slots 9 5 {rivals}") == refusal("it doesn't take any operands")
 }
 
 fn expect_summary(arguments: Str, lines: [Str]) {
-  expect run_command("{arguments} --summary") == CommandResult { stdout: lines.join("\n") + "\n" }
+  expect_output("{arguments} --summary", lines.join("\n") + "\n")
 }
 
-test "a summary has the pick, the chances as whole percents and the gain" with scenarios {
-  with_tool(() => {
-    expect_summary("--slots 10 --style photo 3 1 --style video 1 1 --style poll 0 1", [
-      "Run next: photo",
-      "Chance best: photo 64%, video 26%, poll 10%",
-      "Gain over taking turns: 1.5887",
-    ])
-    expect_summary(
-      "--slots 8 --style photo 2 1 --style video 3 2 --style poll 0 0 --belief poll 3 1",
-      [
-        "Run next: poll",
-        "Chance best: photo 22%, video 16%, poll 62%",
-        "Gain over taking turns: 1.1050",
-      ],
-    )
-  })
+test "a summary has the pick, the chances as whole percents and the gain" {
+  expect_summary("--slots 10 --style photo 3 1 --style video 1 1 --style poll 0 1", [
+    "Run next: photo",
+    "Chance best: photo 64%, video 26%, poll 10%",
+    "Gain over taking turns: 1.5887",
+  ])
+  expect_summary(
+    "--slots 8 --style photo 2 1 --style video 3 2 --style poll 0 0 --belief poll 3 1",
+    [
+      "Run next: poll",
+      "Chance best: photo 22%, video 16%, poll 62%",
+      "Gain over taking turns: 1.1050",
+    ],
+  )
 }
 
-test "--brief makes no difference to a summary" with scenarios {
-  with_tool(() => {
-    expect_summary("--slots 20 --style photo 3 1 --style video 1 2 --style poll 0 0 --brief", [
-      "Run next: photo",
-      "Chance best: photo 59%, video 10%, poll 31%",
-      "Gain over taking turns: 3.5245",
-    ])
-  })
+test "--brief makes no difference to a summary" {
+  expect_summary("--slots 20 --style photo 3 1 --style video 1 2 --style poll 0 0 --brief", [
+    "Run next: photo",
+    "Chance best: photo 59%, video 10%, poll 31%",
+    "Gain over taking turns: 3.5245",
+  ])
 }
 
-test "a summary names the split, or a tie" with scenarios {
-  with_tool(() => {
-    expect_summary("--slots 15 --batch 3,5 --style photo 4 1 --style video 4 0 --style poll 1 1", [
-      "Run next: 3 x video",
-      "Chance best: photo 25%, video 69%, poll 6%",
-      "Gain over taking turns: 2.3959",
-    ])
-    expect_summary("--slots 6 --batch 2 --style photo 0 0 --style video 6 0", [
-      "Run next: 2 x video",
-      "Chance best: photo 13%, video 87%",
-      "Gain over taking turns: 1.1250",
-    ])
-    expect_summary("--slots 1 --style photo 1 1 --style video 0 0", [
-      "Run next: photo (exactly tied with video)",
-      "Chance best: photo 50%, video 50%",
-      "Gain over taking turns: 0.0000",
-    ])
-  })
+test "a summary names the split, or a tie" {
+  expect_summary("--slots 15 --batch 3,5 --style photo 4 1 --style video 4 0 --style poll 1 1", [
+    "Run next: 3 x video",
+    "Chance best: photo 25%, video 69%, poll 6%",
+    "Gain over taking turns: 2.3959",
+  ])
+  expect_summary("--slots 6 --batch 2 --style photo 0 0 --style video 6 0", [
+    "Run next: 2 x video",
+    "Chance best: photo 13%, video 87%",
+    "Gain over taking turns: 1.1250",
+  ])
+  expect_summary("--slots 1 --style photo 1 1 --style video 0 0", [
+    "Run next: photo (exactly tied with video)",
+    "Chance best: photo 50%, video 50%",
+    "Gain over taking turns: 0.0000",
+  ])
 }
 
-test "with no slots left, a summary has no gain" with scenarios {
-  with_tool(() => {
-    expect_summary("--slots 0 --style video 6 0 --style photo 0 0", [
-      "No slots remain, so there's no next post.",
-      "Chance best: video 88%, photo 12%",
-    ])
-  })
+test "with no slots left, a summary has no gain" {
+  expect_summary("--slots 0 --style video 6 0 --style photo 0 0", [
+    "No slots remain, so there's no next post.",
+    "Chance best: video 88%, photo 12%",
+  ])
 }
 
-test "a summary is refused as the report is" with scenarios {
-  with_tool(() => {
-    arguments = "--summary --slots 5 --style photo 1 2 --style video 0 0 --belief poll 2 8"
-    expect run_command(arguments) == refusal("\"poll\" has a --belief but no --style")
-  })
+test "a summary is refused as the report is" {
+  arguments = "--summary --slots 5 --style photo 1 2 --style video 0 0 --belief poll 2 8"
+  expect run(arguments) == refusal("\"poll\" has a --belief but no --style")
 }
 
 fn chances_in_summary(styles: Str) -> Text {
-  run_command("--slots 0 --summary {styles}").stdout.lines()[1].trim_prefix("Chance best: ")
+  run("--slots 0 --summary {styles}").stdout.lines()[1].trim_prefix("Chance best: ")
 }
 
-test "a summary never shows a doubt as a certainty" with scenarios {
-  with_tool(() => {
-    expect chances_in_summary("--style a 9 0 --style b 0 9") == "a >99%, b <1%"
-    expect chances_in_summary("--style a 0 20 --style b 5 5 --style c 5 5") == "a <1%, b 50%, c 50%"
-    expect chances_in_summary("--style a 98 0 --style b 0 0") == "a 99%, b 1%"
-  })
+test "a summary never shows a doubt as a certainty" {
+  expect chances_in_summary("--style a 9 0 --style b 0 9") == "a >99%, b <1%"
+  expect chances_in_summary("--style a 0 20 --style b 5 5 --style c 5 5") == "a <1%, b 50%, c 50%"
+  expect chances_in_summary("--style a 98 0 --style b 0 0") == "a 99%, b 1%"
 }
 
-test "a summary keeps styles equal if they have equal chances" with scenarios {
-  with_tool(() => {
-    untried = "--style a 0 0 --style b 0 0"
-    expect chances_in_summary("{untried} --style c 0 0") == "a 33%, b 33%, c 33%"
-    expect chances_in_summary("{untried} --style c 1 1") == "a 35%, b 35%, c 30%"
-    expect chances_in_summary("--style c 3 0 {untried}") == "c 66%, a 17%, b 17%"
+test "a summary keeps styles equal if they have equal chances" {
+  untried = "--style a 0 0 --style b 0 0"
+  expect chances_in_summary("{untried} --style c 0 0") == "a 33%, b 33%, c 33%"
+  expect chances_in_summary("{untried} --style c 1 1") == "a 35%, b 35%, c 30%"
+  expect chances_in_summary("--style c 3 0 {untried}") == "c 66%, a 17%, b 17%"
 
-    // These have equal chances from different records.
-    expect chances_in_summary("--style a 1 1 --style b 0 0 --style c 1 1 --belief b 2 2")
-      == "a 33%, b 33%, c 33%"
-    expect chances_in_summary(
-      "--style a 2 2 --style b 1 1 --style c 0 0 --belief b 2 2 --belief c 3 3"
-    ) == "a 33%, b 33%, c 33%"
-  })
+  // These have equal chances from different records.
+  expect chances_in_summary("--style a 1 1 --style b 0 0 --style c 1 1 --belief b 2 2")
+    == "a 33%, b 33%, c 33%"
+  expect chances_in_summary(
+    "--style a 2 2 --style b 1 1 --style c 0 0 --belief b 2 2 --belief c 3 3"
+  ) == "a 33%, b 33%, c 33%"
 }
 
-test "a summary doesn't show the least likely style as the likeliest" with scenarios {
-  with_tool(() => {
-    // The chances are 33.46%, 33.46% and 33.09%.
-    expect_summary("--slots 10 --style photo 0 0 --style video 0 0 --style poll 8 6", [
-      "Run next: photo (exactly tied with video)",
-      "Chance best: photo 33%, video 33%, poll 33%",
-      "Gain over taking turns: 1.2636",
-    ])
+test "a summary doesn't show the least likely style as the likeliest" {
+  // The chances are 33.46%, 33.46% and 33.09%.
+  expect_summary("--slots 10 --style photo 0 0 --style video 0 0 --style poll 8 6", [
+    "Run next: photo (exactly tied with video)",
+    "Chance best: photo 33%, video 33%, poll 33%",
+    "Gain over taking turns: 1.2636",
+  ])
 
-    // Here poll really leads, so it keeps its point.
-    expect_summary("--slots 6 --batch 3 --style poll 11 8 --style photo 0 0 --style video 0 0", [
-      "Run next: 2 x poll, 1 x photo (exactly tied with 2 other splits)",
-      "Chance best: poll 34%, photo 33%, video 33%",
-      "Gain over taking turns: 0.3571",
-    ])
-  })
+  // Here poll really leads, so it keeps its point.
+  expect_summary("--slots 6 --batch 3 --style poll 11 8 --style photo 0 0 --style video 0 0", [
+    "Run next: 2 x poll, 1 x photo (exactly tied with 2 other splits)",
+    "Chance best: poll 34%, photo 33%, video 33%",
+    "Gain over taking turns: 0.3571",
+  ])
 }
 
-test "a summary shows no leader in an exact tie, whatever the records" with scenarios {
-  with_tool(() => {
-    expect_summary("--slots 10 --style photo 0 0 --style video 0 0 --style poll 4 3", [
-      "Run next: photo (exactly tied with video)",
-      "Chance best: photo 33%, video 33%, poll 33%",
-      "Gain over taking turns: 1.2686",
-    ])
-    expect_summary(
-      "--slots 10 --style photo 0 0 --style video 1 1 --style poll 0 0 --belief poll 2 2",
-      [
-        "Run next: photo",
-        "Chance best: photo 38%, video 31%, poll 31%",
-        "Gain over taking turns: 1.1675",
-      ],
-    )
-  })
+test "a summary shows no leader in an exact tie, whatever the records" {
+  expect_summary("--slots 10 --style photo 0 0 --style video 0 0 --style poll 4 3", [
+    "Run next: photo (exactly tied with video)",
+    "Chance best: photo 33%, video 33%, poll 33%",
+    "Gain over taking turns: 1.2686",
+  ])
+  expect_summary(
+    "--slots 10 --style photo 0 0 --style video 1 1 --style poll 0 0 --belief poll 2 2",
+    [
+      "Run next: photo",
+      "Chance best: photo 38%, video 31%, poll 31%",
+      "Gain over taking turns: 1.1675",
+    ],
+  )
 }
 
 test "a summary has the report's own pick and gain" (
   small: SmallBeliefs,
   slots: FewSlots,
   batch: SmallCount?,
-) with scenarios {
+) {
   var arguments = "--slots {slots}"
   if batch is some(size) { arguments.add(" --batch {size}") }
   for at, (successes, failures) in small.counts {
     arguments.add(" --style s{at} {successes} {failures}")
   }
 
-  with_tool(() => {
-    full = run_command(arguments).stdout.lines().map(line => Text(line))
-    short = run_command("{arguments} --summary").stdout.lines().map(line => Text(line))
-    gains = full.filter_map(line => line.strip_prefix("Gain over taking turns"))
-    expect short[0] == full[0]
-    expect short[2..] == gains.map(gain => "Gain over taking turns: {gain.trim()}")
-  })
+  full = run(arguments).stdout.lines().map(line => Text(line))
+  short = run("{arguments} --summary").stdout.lines().map(line => Text(line))
+  gains = full.filter_map(line => line.strip_prefix("Gain over taking turns"))
+  expect short[0] == full[0]
+  expect short[2..] == gains.map(gain => "Gain over taking turns: {gain.trim()}")
 }
