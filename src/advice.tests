@@ -1,9 +1,9 @@
-import ./examples { SmallBeliefs, beliefs_of }
+import ./examples { SmallBeliefs, beliefs_from_counts }
 
 type FewSlots = Int where 1 <= it <= 7
 
 test "two unknown styles and two slots" {
-  advice = advise(beliefs_of([(1, 1), (1, 1)]), 2)
+  advice = advise(beliefs_from_counts([(1, 1), (1, 1)]), 2)
   expect advice.next == 0 and advice.is_best(1)
   expect advice.expected().exact() == "13/12"
   expect advice.taking_turns.exact() == "1"
@@ -11,7 +11,7 @@ test "two unknown styles and two slots" {
 }
 
 test "turns go in the order of entry" {
-  advice = advise(beliefs_of([(1, 3), (1, 1), (3, 1)]), 4)
+  advice = advise(beliefs_from_counts([(1, 3), (1, 1), (3, 1)]), 4)
   expect advice.taking_turns.exact() == "7/4"
   expect advice.sticking.map(value => value.exact()) == ["1", "2", "3"]
   expect advice.next == 2
@@ -19,7 +19,7 @@ test "turns go in the order of entry" {
 
 test "a lead that's too small for a float still decides" {
   many = 1 << 32
-  advice = advise(beliefs_of([(many - 1, 1), (many, 1)]), 1)
+  advice = advise(beliefs_from_counts([(many - 1, 1), (many, 1)]), 1)
   expect advice.next == 1 and not advice.is_best(0)
 }
 
@@ -37,7 +37,7 @@ test "identical styles get equal values, and the first wins the tie" {
   first = if other == 0 { 1 } else { 0 }
   second = if other == 2 { 1 } else { 2 }
 
-  advice = advise(beliefs_of(counts), 6)
+  advice = advise(beliefs_from_counts(counts), 6)
   expect advice.values_if_next[first] == advice.values_if_next[second]
   expect advice.sticking[first] == advice.sticking[second]
   expect advice.next != second

@@ -1,11 +1,11 @@
-import ./examples { SmallBeliefs, SmallCount, SmallSizes, beliefs_of }
+import ./examples { SmallBeliefs, SmallCount, SmallSizes, beliefs_from_counts }
 
 type FewSlots = Int where 1 <= it <= 8
 
 fn BatchAdvice.splits(self) -> List<[u8; 3]> { @ranking.map(each => each.split.posts) }
 
 test "two unknown styles and two batches of two" {
-  advice = advise_in_batches(beliefs_of([(1, 1), (1, 1)]), 4, [2])
+  advice = advise_in_batches(beliefs_from_counts([(1, 1), (1, 1)]), 4, [2])
   expect advice.batches == [2, 2]
   expect advice.splits() == [[2, 0, 0], [1, 1, 0], [0, 2, 0]] and advice.ties() == 2
   expect advice.by_style.expected().exact() == "13/6"
@@ -14,19 +14,19 @@ test "two unknown styles and two batches of two" {
 }
 
 test "a tie goes to more posts for the first style, and then for the second" {
-  advice = advise_in_batches(beliefs_of([(1, 1), (2, 2), (3, 3)]), 2, [2])
+  advice = advise_in_batches(beliefs_from_counts([(1, 1), (2, 2), (3, 3)]), 2, [2])
   expect advice.splits() == [[2, 0, 0], [1, 1, 0], [1, 0, 1], [0, 2, 0], [0, 1, 1], [0, 0, 2]]
   expect advice.ties() == 5
 }
 
 test "a style's value is that of the best split that gives it a post" {
-  advice = advise_in_batches(beliefs_of([(1, 3), (1, 1), (3, 1)]), 3, [3])
+  advice = advise_in_batches(beliefs_from_counts([(1, 3), (1, 1), (3, 1)]), 3, [3])
   expect advice.by_style.values_if_next.map(value => value.exact()) == ["7/4", "2", "9/4"]
 }
 
 test "a lead that's too small for a float still decides" {
   many = 1 << 32
-  advice = advise_in_batches(beliefs_of([(many - 1, 1), (many, 1)]), 2, [2])
+  advice = advise_in_batches(beliefs_from_counts([(many - 1, 1), (many, 1)]), 2, [2])
   expect advice.splits() == [[0, 2, 0], [1, 1, 0], [2, 0, 0]] and advice.ties() == 0
 }
 
@@ -62,7 +62,7 @@ test "identical styles can swap their shares of any split" (
   counts[first] = twin
   counts[second] = twin
 
-  advice = advise_in_batches(beliefs_of(counts), slots, sizes.sizes())
+  advice = advise_in_batches(beliefs_from_counts(counts), slots, sizes.sizes())
   expect advice.by_style.values_if_next[first] == advice.by_style.values_if_next[second]
   for ranked in advice.ranking {
     var swapped = copy ranked

@@ -1,11 +1,11 @@
 import ./batches { cut_into_batches }
-import ./examples { SmallBeliefs, SmallSizes, beliefs_of }
+import ./examples { SmallBeliefs, SmallSizes, beliefs_from_counts }
 import ./plan
 
 type Counts = List<(Int, Int)>
 
 fn exact_values(counts: Counts, batches: List<Slots>) -> List<(List<Int>, Text)> {
-  values_of_splits(beliefs_of(counts), batches.sum(), batches)
+  values_of_splits(beliefs_from_counts(counts), batches.sum(), batches)
     .map(each => (List.filled_by(counts.size, at => Int(each.split.posts[at])), each.value.exact()))
     .sorted()
 }
@@ -21,7 +21,9 @@ test "cases that were worked by hand" {
     == [([0, 2], "19/12"), ([1, 1], "19/12"), ([2, 0], "19/12")]
 }
 
-// The model follows the ticket's words, in fractions, with no weights, tallies or stages.
+// A split's value is the successes to expect if all its posts run, whatever their results, and each
+// later batch is then split as well as possible. The model works that out in fractions, with no
+// weights, tallies or stages.
 fn model_splits(style_count: Int, size: Int) -> List<List<Int>> {
   if style_count == 1 { return [[size]] }
   var splits = List<List<Int>>()
@@ -69,7 +71,7 @@ test "every split's value matches the model" (
   sizes: SmallSizes,
 ) {
   set_time_limit(120s)
-  counts: Counts = small.beliefs().map(belief => (Int(belief.successes), Int(belief.failures)))
+  counts = small.counts()
   batches = cut_into_batches(slots, sizes.sizes())
   expect exact_values(counts, batches) == model_values(counts, batches)
 }

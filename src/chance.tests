@@ -1,7 +1,7 @@
-import ./examples { SmallBeliefs, beliefs_of }
+import ./examples { SmallBeliefs, beliefs_from_counts }
 
 fn exact_chances(counts: [(Int, Int)]) -> List<Text> {
-  chances_of_being_best(beliefs_of(counts)).map(chance => chance.exact())
+  chances_of_being_best(beliefs_from_counts(counts)).map(chance => chance.exact())
 }
 
 test "cases that were integrated by hand" {
@@ -112,14 +112,15 @@ const long_records: List<List<(Int, Int)>> = [
 
 test "the chances match direct integration for hundreds of posts" {
   set_time_limit(120s)
-  expect_integrated_chances(beliefs_of(long_records[each(0..long_records.size)]))
+  expect_integrated_chances(beliefs_from_counts(long_records[each(0..long_records.size)]))
 }
 
 type LongerCounts = List<(u8, u8)> where 2 <= it.size <= 3
 
 test "the chances add up to exactly 1" (counts: LongerCounts) {
-  beliefs =
-    beliefs_of(counts.map(((successes, failures)) => (Int(successes) + 1, Int(failures) + 1)))
+  beliefs = beliefs_from_counts(
+    counts.map(((successes, failures)) => (Int(successes) + 1, Int(failures) + 1))
+  )
   var total = Fraction.of(0, 1)
   for chance in chances_of_being_best(beliefs) { total = total.add(chance) }
   expect total.compare(Fraction.of(1, 1)) == 0

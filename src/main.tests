@@ -203,22 +203,36 @@ test "renaming the styles or reordering the beliefs changes no number" {
 
 type FewSlots = Int where 0 <= it <= 5
 
-data Entered {
-  successes: u8,
-  failures: u8,
-  imagined_successes: SmallCount,
-  imagined_failures: SmallCount,
+// A style as it's typed: its successes and failures, and perhaps the imagined ones of a --belief.
+data TypedStyle { name: Text, record: (u8, u8), belief: (SmallCount, SmallCount)? = none }
+
+fn typed_styles(small: SmallBeliefs) -> List<TypedStyle> {
+  List.filled_by(small.drawn.size, at => {
+    (successes, failures) = small.drawn[at]
+    TypedStyle { name: "s{at}", record: (u8(successes), u8(failures)) }
+  })
+}
+
+fn command_line(slots: Int, styles: [TypedStyle], batch: SmallCount? = none) -> Text {
+  var line = "--slots {slots}"
+  if batch is some(size) { line.add(" --batch {size}") }
+  for style in styles {
+    line.add(" --style {style.name} {style.record.0} {style.record.1}")
+    if style.belief is some(belief) { line.add(" --belief {style.name} {belief.0} {belief.1}") }
+  }
+
+  line
+}
+
+data Drawn { record: (u8, u8), belief: (SmallCount, SmallCount) }
+
+fn Drawn.named(self, name: Str) -> TypedStyle {
+  TypedStyle { name, record: @record, belief: @belief }
 }
 
 // Leaves out the lines that may depend on the order of entry, and sorts the rest.
-fn lines_in_any_order(slots: Int, styles: [(Text, Entered)]) -> List<Text> {
-  var arguments = "--slots {slots}"
-  for (name, style) in styles {
-    arguments.add(" --style {name} {style.successes} {style.failures}")
-    arguments.add(" --belief {name} {style.imagined_successes} {style.imagined_failures}")
-  }
-
-  ran = run(arguments)
+fn lines_in_any_order(slots: Int, styles: [TypedStyle]) -> List<Text> {
+  ran = run(command_line(slots, styles))
   expect ran.exit_code == 0 and ran.stderr == ""
   ran.stdout.lines()
     .filter(line => not line.contains("taking turns") and not line.contains("exactly tied"))
@@ -227,14 +241,15 @@ fn lines_in_any_order(slots: Int, styles: [(Text, Entered)]) -> List<Text> {
 }
 
 test "each figure follows its name when the styles are reordered" (
-  a: Entered,
-  b: Entered,
-  c: Entered,
+  first: Drawn,
+  second: Drawn,
+  third: Drawn,
   slots: FewSlots,
 ) {
-  original = lines_in_any_order(slots, [("a", a), ("b", b), ("c", c)])
-  expect lines_in_any_order(slots, [("b", b), ("a", a), ("c", c)]) == original
-  expect lines_in_any_order(slots, [("c", c), ("a", a), ("b", b)]) == original
+  (a, b, c) = (first.named("a"), second.named("b"), third.named("c"))
+  original = lines_in_any_order(slots, [a, b, c])
+  expect lines_in_any_order(slots, [b, a, c]) == original
+  expect lines_in_any_order(slots, [c, a, b]) == original
 }
 
 fn gain_of(arguments: Str) -> Text {
@@ -255,16 +270,11 @@ test "the order doesn't change the gain when the slots divide evenly" (
   has_two_rounds: Bool,
   batch: SmallCount?,
 ) {
-  var options = "--slots {small.counts.size * if has_two_rounds { 2 } else { 1 }}"
-  if batch is some(size) { options.add(" --batch {size}") }
-  var styles = List<Text>()
-  for at, (successes, failures) in small.counts {
-    styles.push("--style s{at} {successes} {failures}")
-  }
-
-  gain = gain_of("{options} {styles.join(" ")}")
-  expect gain_of("{options} {styles.reversed().join(" ")}") == gain
-  expect gain_of("{options} {styles[1..].join(" ")} {styles[0]}") == gain
+  styles = typed_styles(small)
+  slots = styles.size * if has_two_rounds { 2 } else { 1 }
+  gain = gain_of(command_line(slots, styles, batch))
+  expect gain_of(command_line(slots, styles.reversed(), batch)) == gain
+  expect gain_of(command_line(slots, styles[1..] + styles[..1], batch)) == gain
 }
 
 test "it warns only above 30,000 posts, real and imagined" {
@@ -795,12 +805,7 @@ test "a summary has the report's own pick and gain" (
   slots: FewSlots,
   batch: SmallCount?,
 ) {
-  var arguments = "--slots {slots}"
-  if batch is some(size) { arguments.add(" --batch {size}") }
-  for at, (successes, failures) in small.counts {
-    arguments.add(" --style s{at} {successes} {failures}")
-  }
-
+  arguments = command_line(slots, typed_styles(small), batch)
   full = run(arguments).stdout.lines().map(line => Text(line))
   short = run("{arguments} --summary").stdout.lines().map(line => Text(line))
   gains = full.filter_map(line => line.strip_prefix("Gain over taking turns"))

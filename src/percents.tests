@@ -22,7 +22,8 @@ test "losses are compared exactly" {
   expect percents_of([1_000_000_000_000_000_000, 7_000_000_000_000_000_001]) == [12, 88]
 }
 
-// The ticket's words, a point at a time.
+// Cuts each chance down to a whole percent, and gives the missing points, one each, to the styles
+// that lost the most. Between equal losses, the style entered first gets the point.
 fn handed_out(shares: [Int]) -> List<Int> {
   var percents = shares.map(share => 100 * share / shares.sum())
   var losses = shares.map(share => 100 * share % shares.sum())

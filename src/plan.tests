@@ -1,7 +1,7 @@
-import ./examples { SmallBeliefs, beliefs_of }
+import ./examples { SmallBeliefs, beliefs_from_counts }
 
 fn exact_values(counts: [(Int, Int)], slots: Slots) -> List<Text> {
-  values_if_next(beliefs_of(counts), slots).map(value => value.exact())
+  values_if_next(beliefs_from_counts(counts), slots).map(value => value.exact())
 }
 
 test "cases that were worked by hand" {
@@ -12,8 +12,8 @@ test "cases that were worked by hand" {
 }
 
 test "an unknown style is worth trying only if there's time to use what's learned" {
-  short = values_if_next(beliefs_of([(55, 45), (1, 1)]), 1)
-  long = values_if_next(beliefs_of([(55, 45), (1, 1)]), 10)
+  short = values_if_next(beliefs_from_counts([(55, 45), (1, 1)]), 1)
+  long = values_if_next(beliefs_from_counts([(55, 45), (1, 1)]), 10)
   expect short[0].compare(short[1]) > 0
   expect long[0].compare(long[1]) < 0
 }
@@ -48,7 +48,7 @@ fn model_values(counts: [(Int, Int)], slots: Int) -> List<Text> {
 type FewSlots = Int where 1 <= it <= 4
 
 test "the values match the textbook recursion" (small: SmallBeliefs, slots: FewSlots) {
-  counts = small.beliefs().map(belief => (Int(belief.successes), Int(belief.failures)))
+  counts = small.counts()
   expect exact_values(counts, slots) == model_values(counts, slots)
 }
 
