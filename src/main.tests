@@ -116,12 +116,35 @@ test "the order doesn't change the gain when the slots divide evenly" (
 
 // The warning about long records
 
+const warning = "nextpost: exact chances for so many posts may take a long time\n"
+
 test "it warns only above 30,000 posts, real and imagined" {
   set_time_limit(120s)
   arguments = "--slots 0 --brief --style a 0 0 --style b 0 20000 --belief b 1"
   expect run("{arguments} 9997").stderr == ""
   warned = run("{arguments} 9998")
-  expect warned.stderr == "nextpost: exact chances for so many posts may take a long time\n"
+  expect warned.stderr == warning
   expect warned.exit_code == 0 and warned.stdout.contains(">99.99%")
   expect run("{arguments} 9998 --summary").stderr == warned.stderr
+}
+
+test "the whole report follows the warning" {
+  set_time_limit(120s)
+  stdout = """
+    Run next: video
+
+    Style  Successes  Failures   Belief  Chance best  Expected if next
+    photo          0         1      1:1       <0.01%            1.3333
+    video          0         0  50000:1      >99.99%           >1.9999
+
+    Expected successes in 2 slots
+      following the advice  >1.9999
+      taking turns           1.3333
+      sticking with photo    0.6667
+      sticking with video   >1.9999
+    Gain over taking turns   0.6666
+
+    """
+  expect run("--slots 2 --style photo 0 1 --style video 0 0 --belief video 50000 1 --brief")
+    == CommandResult { stdout, stderr: warning }
 }

@@ -42,6 +42,31 @@ test "a summary is refused as the report is" {
   expect run(arguments) == refusal("\"poll\" has a --belief but no --style")
 }
 
+// Which refusal wins
+
+test "a slip in a style is refused ahead of sizes that were cut in two" {
+  expect run("--slots 9 --batch 3, 5 --style photo 3 --style video 1 2") == slip_in("--style")
+}
+
+test "a fourth style with a blank name is one too many, ahead of any mistake after it" {
+  arguments = "--slots 5 {rivals} --style poll 0 0 --style ' ' 0 0"
+  later = each("", "--style photo 0 0", "--belief quote 1 1")
+  expect run("{arguments} {later}") == refusal("give --style two or three times")
+}
+
+test "names are checked in the order entered, then beliefs, and then the count of styles" {
+  expect run("--slots 5 --style a 0 0 --style A 0 0 --style ' ' 0 0")
+    == refusal("\"A\" has more than one --style")
+  expect run("--slots 5 --belief poll 1 1 {rivals} --style ' ' 0 0")
+    == refusal("the name of the third --style is blank")
+  expect run("--slots 5 {rivals} --style poll 0 0 --style Poll 0 0")
+    == refusal("\"Poll\" has more than one --style")
+  expect run("--slots 5 --style photo 3 1 --belief poll 0 1")
+    == refusal("\"poll\" has a --belief but no --style")
+  expect run("--slots 5 {rivals} --belief photo 1 1 --belief photo 0 1")
+    == refusal("\"photo\" has more than one --belief")
+}
+
 // Batch sizes
 
 test "a wrong --batch exits with 2, and is named" {

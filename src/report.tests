@@ -118,6 +118,56 @@ test "the whole report, when different records add up to the same belief" {
     """)
 }
 
+test "the whole report, when a name has a space and its belief is in capitals" {
+  arguments = "--slots 8 --belief 'SHORT VIDEO' 3 2 --style photo 4 3 --style 'short video' 1 1"
+    + " --style poll 0 0"
+  expect_output(arguments, """
+    Run next: poll
+
+    Style        Successes  Failures  Belief  Chance best  Expected if next
+    photo                4         3     1:1       30.30%            4.9584
+    short video          1         1     3:2       35.56%            4.9877
+    poll                 0         0     1:1       34.13%            5.0497
+
+    Expected successes in 8 slots
+      following the advice       5.0497
+      taking turns               4.3810
+      sticking with photo        4.4444
+      sticking with short video  4.5714
+      sticking with poll         4.0000
+    Gain over taking turns       0.6687
+
+    Exact values
+      chance that photo is best: 10/33
+      chance that short video is best: 356/1001
+      chance that poll is best: 1025/3003
+      expected successes: 2084375/412776
+      gain over taking turns: 276023/412776
+
+    """)
+}
+
+test "the whole report, when all three styles tie for the last slot" {
+  arguments = "--slots 1 --style photo 2 2 --style video 0 0 --style poll 5 5 --brief"
+  expect_output(arguments, """
+    Run next: photo (exactly tied with video and poll)
+
+    Style  Successes  Failures  Belief  Chance best  Expected if next
+    photo          2         2     1:1       31.33%            0.5000
+    video          0         0     1:1       40.50%            0.5000
+    poll           5         5     1:1       28.17%            0.5000
+
+    Expected successes in 1 slot
+      following the advice  0.5000
+      taking turns          0.5000
+      sticking with photo   0.5000
+      sticking with video   0.5000
+      sticking with poll    0.5000
+    Gain over taking turns  0.0000
+
+    """)
+}
+
 test "a post that's nearly sure to succeed doesn't look certain" {
   expect_output(
     "--slots 1 --style a 0 1 --style b 0 0 --belief b 20000 1 --brief",
@@ -371,6 +421,20 @@ test "with no slots left, it reports just the chances" {
       Exact values
         chance that photo is best: 5/6
         chance that video is best: 1/6
+
+      """,
+  )
+}
+
+test "with no slots left, --brief leaves just the table" {
+  expect_output(
+    "--slots 0 {rivals} --brief",
+    """
+      No slots remain, so there's no next post.
+
+      Style  Successes  Failures  Belief  Chance best
+      photo          3         1     1:1       83.33%
+      video          1         2     1:1       16.67%
 
       """,
   )

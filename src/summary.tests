@@ -83,6 +83,11 @@ test "a summary never shows a doubt as a certainty" {
   expect chances_in_summary("--style a 9 0 --style b 0 9") == "a >99%, b <1%"
   expect chances_in_summary("--style a 0 20 --style b 5 5 --style c 5 5") == "a <1%, b 50%, c 50%"
   expect chances_in_summary("--style a 98 0 --style b 0 0") == "a 99%, b 1%"
+  expect_summary("--slots 4 --batch 2 --style photo 0 9 --style video 9 0", [
+    "Run next: 2 x video",
+    "Chance best: photo <1%, video >99%",
+    "Gain over taking turns: 1.6364",
+  ])
 }
 
 test "a summary keeps styles equal if they have equal chances" {
