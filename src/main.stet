@@ -3,9 +3,10 @@ import io
 import system
 import ./batches { parse_sizes }
 import ./fraction { divide_exactly }
-import ./report { report, summary }
+import ./report { report }
 import ./slips { first_slip }
 import ./styles { Entry }
+import ./summary { summary }
 import ./tally { Slots, max_slots }
 
 // Up to this many earlier posts, real and imagined, an answer takes a few seconds at most.
