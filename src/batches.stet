@@ -4,8 +4,19 @@ import ./tally { Slots }
 // The sizes as they were entered, which needn't add up to the slots.
 pub type Sizes = List<Slots> where it.size > 0
 
+// The sizes as the value of an option, so that they're parsed as the command line is read.
+pub data GivenSizes { sizes: Sizes }
+
+pub GivenSizes is Shown {
+  fn text(self) -> Text { @sizes.map(size => "{size}").join(",") }
+}
+
+pub GivenSizes is FromText {
+  fn read(text: Str) -> GivenSizes? { GivenSizes { sizes: try parse_sizes(text) } }
+}
+
 // Reads sizes such as "3,5".
-pub fn parse_sizes(text: Str) -> Sizes? {
+fn parse_sizes(text: Str) -> Sizes? {
   var sizes = List<Slots>()
   for part in text.split(',') { sizes.push(try Slots.of(try part.parse_digits(10))) }
   Sizes.of(sizes)

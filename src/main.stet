@@ -1,11 +1,10 @@
 import cli
 import io
-import system
-import ./batches { parse_sizes }
+import ./batches { GivenSizes }
 import ./fraction { divide_exactly }
+import ./refusals { refuse_arguments, refuse_styles }
 import ./report { report }
-import ./slips { first_slip }
-import ./styles { Entry }
+import ./styles { Entry, Styles }
 import ./summary { summary }
 import ./tally { Slots, max_slots }
 
@@ -13,10 +12,6 @@ import ./tally { Slots, max_slots }
 const quick_posts = 30_000
 
 type SlotsLeft = Int where 0 <= it <= max_slots, "has to be from 0 to 30"
-
-type SizesText = Text
-  where parse_sizes(it) is not none,
-    "has to be whole numbers from 1 to 30, joined by commas with no spaces"
 
 // Says which of two or three styles to post next, so as to expect the most successes.
 // For example: nextpost --slots 20 --style photo 3 1 --style video 1 2
@@ -35,7 +30,7 @@ data Options {
   slots: SlotsLeft,      // how many posts remain, from 0 to 30
   records: List<Entry>,  // a style and its results so far (give two or three)
   beliefs: List<Entry>,  // a style's starting belief, as imagined results (default: 1 1)
-  batch: SizesText?,     // how many posts are in each batch, from 1 to 30, as in 5 or 3,5
+  batch: GivenSizes?,    // how many posts are in each batch, from 1 to 30, as in 5 or 3,5
   brief: Bool,           // leave out the exact fractions
   summary: Bool,         // print three lines to paste into a message, in place of the report
 }
@@ -56,7 +51,7 @@ fn main() -> u8 {
   claim if result == 0 {
     any cli.read<Options>(_, _, _, _, _) returned options {
       slots: Slots? = if options.slots == 0 { none } else { options.slots }
-      sizes = if options.batch is some(text) { parse_sizes(text) } else { none }
+      sizes = options.batch?.sizes
       styles.combine(options.records, options.beliefs) returns entered
         and if options.summary {
           io.printed() == summary(entered, slots, sizes).bytes
@@ -79,44 +74,29 @@ fn main() -> u8 {
   claim never panics except ["deep recursion", divide_exactly]
 
   options = cli.read<Options>("nextpost", reject_repeats: true) catch e {
-    if first_slip(Env.args()) is some(slip) {
-      return cli.report(cli.invalid("nextpost", system.unquoted_line(slip.message())))
-    }
-
-    if e.reason is :no_operands and has_word_after_sizes(Env.args()) {
-      return cli.report(cli.invalid("nextpost", "--batch: join the sizes by commas with no spaces"))
-    }
-
-    return cli.report(e)
+    return refuse_arguments(e, Env.args())
   }
 
-  entered = styles.combine(options.records, options.beliefs) catch problem {
-    return cli.report(cli.invalid("nextpost", system.unquoted_line(problem.message())))
-  }
-
-  if entered.sum(style => style.belief().posts()) > quick_posts {
-    io.print_error("nextpost: exact chances for so many posts may take a long time")
-  }
-
-  sizes = if options.batch is some(given) { parse_sizes(given) } else { none }
-  text = if options.summary {
-    summary(entered, Slots.of(options.slots), sizes)
-  } else {
-    report(entered, Slots.of(options.slots), sizes, options.brief)
-  }
-
+  entered = styles.combine(options.records, options.beliefs) catch e { return refuse_styles(e) }
+  warn_if_slow(entered)
+  text = answer(entered, options)
   io.with_stdout(add => add(text)) catch e { return io.report(1, "nextpost: output was lost: {e}") }
 
   0
 }
 
-// A shell cuts `--batch 3, 5` in two, and cli's refusal of the stray 5 wouldn't name the option.
-fn has_word_after_sizes(arguments: [system.Setting]) -> Bool {
-  for at, word in arguments {
-    if word.starts_with("-") { continue }
-    if at >= 1 and arguments[at - 1].starts_with("--batch=") { return true }
-    if at >= 2 and arguments[at - 2] == "--batch" { return true }
+fn warn_if_slow(entered: Styles) {
+  if entered.sum(style => style.belief().posts()) > quick_posts {
+    io.print_error("nextpost: exact chances for so many posts may take a long time")
   }
+}
 
-  false
+fn answer(entered: Styles, options: Options) -> Text {
+  slots = Slots.of(options.slots)  // This is none for --slots 0.
+  sizes = options.batch?.sizes
+  if options.summary {
+    summary(entered, slots, sizes)
+  } else {
+    report(entered, slots, sizes, options.brief)
+  }
 }

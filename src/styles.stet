@@ -22,28 +22,6 @@ pub type Problem =
   | unknown_style(Text)
   | empty_belief(Text)
 
-pub fn Problem.message(self) -> Text {
-  match self {
-    :wrong_style_count => "give --style two or three times"
-    :unprintable_name(place, flaw) => "the name of the {place.name} --style {flaw.message()}"
-    :repeated_style(name) => "\"{name}\" has more than one --style"
-    :repeated_belief(name) => "\"{name}\" has more than one --belief"
-    :unknown_style(name) => "\"{name}\" has a --belief but no --style"
-    :empty_belief(name) => "the --belief for \"{name}\" needs at least 1 success and 1 failure"
-  }
-}
-
-fn Flaw.message(self) -> Text {
-  :wrong_char(c) = self else return "is blank"
-
-  // A byte that isn't UTF-8 arrives as a stand-in character, whose code the user never typed.
-  if system.raw_name_bytes("{c}") is [byte] and byte >= 0x80 {
-    "has the byte 0x{byte.hex(2).upper_ascii()}, which isn't UTF-8"
-  } else {
-    "has the character U+{Int(c).hex(4).upper_ascii()}, which isn't allowed"
-  }
-}
-
 // Every success rate is equally likely.
 const open_mind = Belief { successes: 1, failures: 1 }
 

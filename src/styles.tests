@@ -1,3 +1,5 @@
+import ./refusals { explanation }
+
 const two: List<Entry> = [("photo", 3, 1), ("Video", 0, 2)]
 
 test "a belief is added to the record of the style that it names" {
@@ -80,7 +82,7 @@ test "a name in any script is accepted, even with invisible parts" {
 fn refusal_of(name: Str, place: Size) -> Text {
   var records = two.first_items(place) + [(Text(name), 0, 0)]
   while records.size < 3 { records.push(("later\n", 0, 0)) }
-  _ = combine(records, []) catch problem { return problem.message() }
+  _ = combine(records, []) catch problem { return explanation(problem) }
   "accepted"
 }
 
