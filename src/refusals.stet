@@ -81,10 +81,14 @@ fn ends_with_sizes(words: [system.Setting]) -> Bool {
     or (words.size >= 2 and words[words.size - 2] == "--batch")
 }
 
+const ordinals = ["first", "second", "third"]
+
 pub fn explanation(problem: Problem) -> Text {
   match problem {
-    :wrong_style_count => "give --style two or three times"
-    :unprintable_name(place, flaw) => "the name of the {place.name} --style {flaw_text(flaw)}"
+    :unprintable_name(at, flaw) if at < ordinals.size =>
+      "the name of the {ordinals[at]} --style {flaw_text(flaw)}"
+    // A fourth style has to go whatever it's called, so mending its name would be no help.
+    :unprintable_name(_, _) | :wrong_style_count => "give --style two or three times"
     :repeated_style(name) => "\"{name}\" has more than one --style"
     :repeated_belief(name) => "\"{name}\" has more than one --belief"
     :unknown_style(name) => "\"{name}\" has a --belief but no --style"

@@ -1,5 +1,4 @@
 // The styles as the user enters them: a name, a record and perhaps a starting belief.
-import system
 import unicode
 import ./belief { Belief, Beliefs }
 
@@ -11,12 +10,11 @@ pub data Style { name: Text, successes: u32, failures: u32, start: Belief }
 
 pub type Styles = List<Style> where 2 <= it.size <= 3
 
-pub type Place = first | second | third
 pub type Flaw = blank | wrong_char(Char)
 
 pub type Problem =
   | wrong_style_count
-  | unprintable_name(Place, Flaw)
+  | unprintable_name(Size, Flaw)  // the position of the style, from 0
   | repeated_style(Text)
   | repeated_belief(Text)
   | unknown_style(Text)
@@ -47,47 +45,65 @@ pub fn combine(records: [Entry], beliefs: [Entry]) -> Styles uses nothing {
       and every belief in beliefs { is_usable(belief, records) })
 
   // A name that's refused is the first with a flaw, and the refusal has its place and its own flaw.
-  claim if fails Problem.unprintable_name(place, flaw) {
-    Int(place) < records.size
-      and flaw_in(records[Int(place)].0) == flaw
-      and every record in records[..Int(place)] { is_printable(record.0) }
+  claim if fails Problem.unprintable_name(at, flaw) { is_first_flaw(at, flaw, records) }
+
+  names = check_names(records)
+  check_beliefs(beliefs, names)
+  if not (2 <= records.size <= 3) { fail Problem.wrong_style_count }
+  records.map(((name, successes, failures)) => {
+    Style { name, successes, failures, start: starting_belief(name, beliefs) }
+  })
+}
+
+// Refuses the first name that's unprintable or repeated. Otherwise it returns the names' keys.
+fn check_names(records: [Entry]) -> Set<Text> {
+  claim succeeds
+    == (has_distinct_names(records) and every record in records { is_printable(record.0) })
+  claim if succeeds { are_keys_of(result, records) }
+  claim if fails Problem.unprintable_name(at, flaw) { is_first_flaw(at, flaw, records) }
+
+  var names = Set<Text>()
+  for at, (name, _, _) in records {
+    invariant are_keys_of(names, records[..at]) and has_distinct_names(records[..at])
+    invariant every record in records[..at] { is_printable(record.0) }
+
+    if flaw_in(name) is some(flaw) { fail Problem.unprintable_name(at, flaw) }
+    if not names.add(unicode.name_key(name)) { fail Problem.repeated_style(name) }
   }
 
-  var styles = Map<Text, Style>()
-  for done, (name, successes, failures) in records {
-    invariant holds_records(styles, records[..done]) and has_distinct_names(records[..done])
-    invariant every _, style in styles { style.start == open_mind and is_printable(style.name) }
+  names
+}
 
-    if flaw_in(name) is some(flaw) {
-      place = Place.all.get(done) else fail Problem.wrong_style_count
-      fail Problem.unprintable_name(place, flaw)
-    }
-
-    key = unicode.name_key(name)
-    if styles.has(key) { fail Problem.repeated_style(name) }
-    styles[key] = Style { name, successes, failures, start: open_mind }
-  }
+// Refuses the first belief that names no style, is repeated or has a zero.
+fn check_beliefs(beliefs: [Entry], names: Set<Text>) {
+  claim succeeds
+    == (has_distinct_names(beliefs) and every belief in beliefs {
+      belief.1 >= 1 and belief.2 >= 1 and names.has(unicode.name_key(belief.0))
+    })
 
   var stated = Set<Text>()
-  for done, (name, successes, failures) in beliefs {
-    invariant holds_records(styles, records) and has_distinct_names(beliefs[..done])
-    invariant every _, style in styles { starts_as_stated(style, beliefs[..done]) }
-    invariant every belief in beliefs[..done] {
-      stated.has(unicode.name_key(belief.0)) and is_usable(belief, records)
-    }
-
-    invariant every key in stated {
-      any belief in beliefs[..done] { unicode.name_key(belief.0) == key }
+  for at, (name, successes, failures) in beliefs {
+    invariant are_keys_of(stated, beliefs[..at]) and has_distinct_names(beliefs[..at])
+    invariant every belief in beliefs[..at] {
+      belief.1 >= 1 and belief.2 >= 1 and names.has(unicode.name_key(belief.0))
     }
 
     key = unicode.name_key(name)
-    edit style = styles.get(key) else fail Problem.unknown_style(name)
+    if not names.has(key) { fail Problem.unknown_style(name) }
     if not stated.add(key) { fail Problem.repeated_belief(name) }
     if successes == 0 or failures == 0 { fail Problem.empty_belief(name) }
-    style.start = Belief { successes, failures }
+  }
+}
+
+fn starting_belief(name: Str, beliefs: [Entry]) -> Belief {
+  proved require every belief in beliefs { belief.1 >= 1 and belief.2 >= 1 }
+
+  key = unicode.name_key(name)
+  for (named, successes, failures) in beliefs {
+    if unicode.name_key(named) == key { return Belief { successes, failures } }
   }
 
-  Styles.of(styles.values()) else fail Problem.wrong_style_count
+  open_mind
 }
 
 fn flaw_in(name: Str) -> Flaw? {
@@ -125,10 +141,15 @@ spec fn is_usable(belief: Entry, records: [Entry]) -> Bool {
   belief.1 >= 1 and belief.2 >= 1 and any record in records { is_same_name(belief.0, record.0) }
 }
 
-spec fn holds_records(styles: Map<Text, Style>, records: [Entry]) -> Bool {
-  styles.size == records.size and every at, entry in styles.entry_list() {
-    entry.key == unicode.name_key(records[at].0)
-      and (entry.value.name, entry.value.successes, entry.value.failures) == records[at]
+spec fn is_first_flaw(at: Size, flaw: Flaw, records: [Entry]) -> Bool {
+  at < records.size
+    and flaw_in(records[at].0) == flaw
+    and every record in records[..at] { is_printable(record.0) }
+}
+
+spec fn are_keys_of(keys: Set<Text>, entries: [Entry]) -> Bool {
+  (every entry in entries { keys.has(unicode.name_key(entry.0)) }) and every key in keys {
+    any entry in entries { unicode.name_key(entry.0) == key }
   }
 }
 

@@ -1,3 +1,4 @@
+import system
 import ./refusals { explanation }
 
 const two: List<Entry> = [("photo", 3, 1), ("Video", 0, 2)]
@@ -32,7 +33,8 @@ test "there are two or three styles" {
 test "names can be told apart in the report" {
   expect combine(two + [("Photo", 0, 0)], []) fails :repeated_style("Photo")
   expect combine(two + [(each("", " ", "a\nb", "\u{1b}[2J"), 0, 0)], []) fails :unprintable_name(
-    :third, _,
+    2,
+    _,
   )
 }
 
@@ -80,7 +82,7 @@ test "a name in any script is accepted, even with invisible parts" {
 
 // The refusal when this name is entered at that place, and every later name is wrong too.
 fn refusal_of(name: Str, place: Size) -> Text {
-  var records = two.first_items(place) + [(Text(name), 0, 0)]
+  var records = (two + [("poll", 0, 0)]).first_items(place) + [(Text(name), 0, 0)]
   while records.size < 3 { records.push(("later\n", 0, 0)) }
   _ = combine(records, []) catch problem { return explanation(problem) }
   "accepted"
@@ -105,7 +107,7 @@ test "a byte that isn't UTF-8 is pointed out as that byte" {
 }
 
 test "a fourth style is one too many, whatever its name" {
-  expect combine(two + [("poll", 0, 0), (each("", "a\n"), 0, 0)], []) fails :wrong_style_count
+  expect refusal_of(each("", "a\n"), 3) == "give --style two or three times"
 }
 
 test "no belief is dropped or adjusted in silence" {
