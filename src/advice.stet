@@ -1,10 +1,9 @@
 // Picks the next post, and sets it beside the two simple ways to fill the slots.
 import ./belief { Beliefs }
 import ./expectation { best_worth, certainty, weight, weights_follow_beliefs, worth_if_next }
-import ./fraction { Fraction }
+import ./fraction { Fraction, numerators_add, numerators_subtract }
 import ./guarantees {
-  choice_is_within_slots, difference_of_worths, no_schedule_is_better, schedule_worth,
-  sticking_is_no_better, sum_of_worths,
+  choice_is_within_slots, no_schedule_is_better, schedule_worth, sticking_is_no_better,
 }
 import ./plan
 import ./symmetry { twins_are_worth_the_same }
@@ -99,7 +98,7 @@ pub fn advise(beliefs: Beliefs, slots: Slots) -> Advice {
   }
 
   spec best = best_worth(beliefs, slots, Tally {})
-  proof difference_of_worths(advice.expected(), advice.taking_turns, best, by_turns, whole)
+  proof numerators_subtract(advice.expected(), advice.taking_turns, best, by_turns, whole)
   advice
 }
 
@@ -195,7 +194,7 @@ fn value_of_schedule(beliefs: Beliefs, slots: Slots, schedule: [StyleIndex]) -> 
     spec so_far = schedule_worth(beliefs, slots, Tally {}, schedule[..slot])
     spec added = weight(beliefs, slots, Tally {}.after_success(style))
     proof weights_follow_beliefs(beliefs, slots, Tally {}, style)
-    proof sum_of_worths(total, rate, so_far, added, whole)
+    proof numerators_add(total, rate, so_far, added, whole)
     total = total.add(rate)
   }
 

@@ -8,8 +8,7 @@ import ./batch_plan { SplitValue }
 import ./batches { Sizes, cut_into_batches }
 import ./belief { Beliefs }
 import ./expectation { best_worth, certainty }
-import ./fraction { Fraction }
-import ./guarantees { difference_of_worths, order_by_equal_fraction }
+import ./fraction { Fraction, numerators_subtract, order_by_equal_fraction }
 import ./ranking {
   best_with, best_with_twin_is_no_worse, can_swap, is_best_with, is_ranking, rank_splits,
   single_posts_keep_their_values, splits_are_within_slots, top_split_is_best, twins_rank_alike,
@@ -97,7 +96,7 @@ pub fn advise_in_batches(beliefs: Beliefs, slots: Slots, sizes: Sizes) -> BatchA
   prove by_style.expected().numerator.value() == best
     and by_style.expected().denominator.value() == whole
   prove 0 <= best <= best_unbatched by { batching_never_gains(beliefs, slots, Tally {}, batches) }
-  proof difference_of_worths(unbatched.expected(), by_style.expected(), best_unbatched, best, whole)
+  proof numerators_subtract(unbatched.expected(), by_style.expected(), best_unbatched, best, whole)
   prove unbatched.expected().is_at_least(by_style.expected())
 
   prove by_style.expected().is_at_least(unbatched.taking_turns) by {

@@ -148,3 +148,21 @@ pub fn divide_exactly(dividend: Integer, divisor: Integer) -> Integer {
   if not division.remainder.is_zero() { panic("the division leaves no remainder") }
   division.quotient
 }
+
+// Fractions that can be written over one denominator add and subtract by their numerators.
+pub proof fn numerators_add(a: Fraction, b: Fraction, x: Int, y: Int, whole: Int) {
+  require a.equals(x, whole), b.equals(y, whole)
+  claim a.add(b).equals(x + y, whole)
+}
+
+pub proof fn numerators_subtract(a: Fraction, b: Fraction, x: Int, y: Int, whole: Int) {
+  require a.equals(x, whole), b.equals(y, whole)
+  claim a.sub(b).equals(x - y, whole)
+}
+
+// A fraction can be compared by way of any other that equals it.
+pub proof fn order_by_equal_fraction(a: Fraction, b: Fraction, numerator: Int, denominator: Int) {
+  require b.equals(numerator, denominator), denominator > 0
+  require numerator * a.denominator.value() <= a.numerator.value() * denominator
+  claim a.is_at_least(b)
+}

@@ -3,7 +3,6 @@ import ./belief { Belief }
 import ./expectation {
   best_worth, certainty, posts_in, successes_in, weight, weights_follow_beliefs, worth_if_next,
 }
-import ./fraction { Fraction }
 import ./tally { Slots, StyleIndex, Tally }
 
 // Any way of choosing posts: each choice may depend on all the results before it.
@@ -230,20 +229,4 @@ pub proof fn best_is_within_slots(beliefs: [Belief], slots: Slots, tally: Tally)
   } else {
     prove weight(beliefs, slots, tally) >= 0
   }
-}
-
-pub proof fn sum_of_worths(a: Fraction, b: Fraction, x: Int, y: Int, whole: Int) {
-  require a.equals(x, whole), b.equals(y, whole)
-  claim a.add(b).equals(x + y, whole)
-}
-
-pub proof fn difference_of_worths(a: Fraction, b: Fraction, x: Int, y: Int, whole: Int) {
-  require a.equals(x, whole), b.equals(y, whole)
-  claim a.sub(b).equals(x - y, whole)
-}
-
-pub proof fn order_by_equal_fraction(a: Fraction, b: Fraction, numerator: Int, denominator: Int) {
-  require b.equals(numerator, denominator), denominator > 0
-  require numerator * a.denominator.value() <= a.numerator.value() * denominator
-  claim a.is_at_least(b)
 }

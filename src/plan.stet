@@ -6,7 +6,7 @@
 // worth is just the sum of the worths of its two results, and nothing is divided or rounded.
 import big { Integer }
 import ./belief { Belief, Beliefs }
-import ./expectation { best_worth, certainty, posts_in, rising, style_weight, worth_if_next }
+import ./expectation { best_worth, certainty, rising, style_weight, worth_if_next }
 import ./fraction { Fraction }
 import ./tally { Slots, StyleIndex, Tally, all_tallies, is_possible }
 
