@@ -3,7 +3,8 @@ import ./belief { Beliefs }
 import ./expectation { best_worth, certainty, weight, weights_follow_beliefs, worth_if_next }
 import ./fraction { Fraction, numerators_add, numerators_subtract }
 import ./guarantees {
-  choice_is_within_slots, no_schedule_is_better, schedule_worth, sticking_is_no_better,
+  choice_is_within_slots, no_schedule_is_better, schedule_worth, sticking_is_at_most,
+  sticking_schedule,
 }
 import ./plan
 import ./symmetry { twins_are_worth_the_same }
@@ -169,7 +170,11 @@ fn values_of_sticking(beliefs: Beliefs, slots: Slots) -> List<Fraction> {
   var values = List<Fraction>()
   for style, belief in beliefs {
     value = belief.success_rate().times(slots)
-    prove is_at_most_best(value, beliefs, slots) by { sticking_is_no_better(beliefs, slots, style) }
+    prove is_at_most_best(value, beliefs, slots) by {
+      no_schedule_is_better(beliefs, slots, Tally {}, sticking_schedule(slots, style))
+      sticking_is_at_most(best_worth(beliefs, slots, Tally {}), beliefs, slots, style)
+    }
+
     values.push(value)
   }
 

@@ -1,14 +1,13 @@
 // Picks the next batch's split, and sets it beside the advice without batches.
 import ./advice { Advice, advise, first_highest, turns }
 import ./batch_expectation { batched_worth }
-import ./batch_guarantees {
-  batching_never_gains, no_schedule_beats_batches, sticking_never_beats_batches,
-}
+import ./batch_guarantees { batching_never_gains, no_schedule_beats_batches }
 import ./batch_plan { SplitValue }
 import ./batches { Sizes, cut_into_batches }
 import ./belief { Beliefs }
 import ./expectation { best_worth, certainty }
 import ./fraction { Fraction, numerators_subtract, order_by_equal_fraction }
+import ./guarantees { sticking_is_at_most, sticking_schedule }
 import ./ranking {
   best_with, best_with_twin_is_no_worse, can_swap, is_best_with, is_ranking, rank_splits,
   single_posts_keep_their_values, splits_are_within_slots, top_split_is_best, twins_rank_alike,
@@ -105,7 +104,8 @@ pub fn advise_in_batches(beliefs: Beliefs, slots: Slots, sizes: Sizes) -> BatchA
   }
 
   prove every style, value in unbatched.sticking { by_style.expected().is_at_least(value) } by {
-    sticking_never_beats_batches(beliefs, slots, batches, style)
+    no_schedule_beats_batches(beliefs, slots, batches, sticking_schedule(slots, style))
+    sticking_is_at_most(best, beliefs, slots, style)
     order_by_equal_fraction(
       by_style.expected(),
       value,

@@ -5,12 +5,9 @@ import ./batch_expectation {
   split_worth,
 }
 import ./belief { Beliefs }
-import ./expectation {
-  best_worth, certainty, posts_in, weight, weights_follow_beliefs, worth_if_next,
-}
+import ./expectation { best_worth, posts_in, worth_if_next }
 import ./guarantees {
   Strategy, schedule_is_valued_fairly, schedule_worth, scheduled_strategy, strategy_worth,
-  worth_of_one_style,
 }
 import ./split { Split }
 import ./tally { Slots, StyleIndex, Tally, max_slots }
@@ -231,32 +228,6 @@ proof fn schedule_runs_its_split(
   } else if later.size > 0 {
     schedule_runs_its_split(schedule, style_count, later[0], later[1..])
   }
-}
-
-pub proof fn sticking_never_beats_batches(
-  beliefs: Beliefs,
-  slots: Slots,
-  batches: [Slots],
-  style: StyleIndex,
-) {
-  require style < beliefs.size, batches.sum() == slots
-
-  spec belief = beliefs[style]
-  spec best = batched_worth(beliefs, slots, Tally {}, batches)
-  claim slots * belief.successes * certainty(beliefs, slots)
-    <= best * (belief.successes + belief.failures)
-
-  schedule = List<StyleIndex>.filled(slots, style)
-  no_schedule_beats_batches(beliefs, slots, batches, schedule)
-  worth_of_one_style(beliefs, slots, style, schedule)
-  weights_follow_beliefs(beliefs, slots, Tally {}, style)
-
-  spec won = weight(beliefs, slots, Tally {}.after_success(style))
-  spec posts = belief.successes + belief.failures
-
-  // Sticking is worth `slots * won`, and like any schedule it's no better than the best.
-  prove slots * won <= best
-  prove slots * belief.successes * certainty(beliefs, slots) == slots * won * posts
 }
 
 // Batches of one are the same as choosing a post at a time.

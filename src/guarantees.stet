@@ -161,29 +161,30 @@ proof fn rates_hold_on_average(
   }
 }
 
-// Sticking with a style expects its rate times the slots.
-pub proof fn sticking_is_no_better(beliefs: [Belief], slots: Slots, style: StyleIndex) {
+pub spec fn sticking_schedule(slots: Slots, style: StyleIndex) -> [StyleIndex] {
+  List<StyleIndex>.filled(slots, style)
+}
+
+// Sticking with a style expects its rate times the slots. So that's no more than any worth that's
+// at least its schedule's, such as the best one with or without batches.
+pub proof fn sticking_is_at_most(worth: Int, beliefs: [Belief], slots: Slots, style: StyleIndex) {
   require style < beliefs.size
+  require schedule_worth(beliefs, slots, Tally {}, sticking_schedule(slots, style)) <= worth
 
   spec belief = beliefs[style]
-  claim slots * belief.successes * certainty(beliefs, slots)
-    <= best_worth(beliefs, slots, Tally {}) * (belief.successes + belief.failures)
+  spec posts = belief.successes + belief.failures
+  claim slots * belief.successes * certainty(beliefs, slots) <= worth * posts
 
-  schedule = List<StyleIndex>.filled(slots, style)
-  no_schedule_is_better(beliefs, slots, Tally {}, schedule)
-  worth_of_one_style(beliefs, slots, style, schedule)
+  worth_of_one_style(beliefs, slots, style, sticking_schedule(slots, style))
   weights_follow_beliefs(beliefs, slots, Tally {}, style)
 
   // Each slot adds the weight of one success, which is the rate times the certainty.
   spec won = weight(beliefs, slots, Tally {}.after_success(style))
-  spec posts = belief.successes + belief.failures
-
-  // So sticking is worth `slots * won`, and like any schedule it's no better than the best.
-  prove slots * won <= best_worth(beliefs, slots, Tally {})
+  prove slots * won <= worth
   prove slots * belief.successes * certainty(beliefs, slots) == slots * won * posts
 }
 
-pub proof fn worth_of_one_style(
+proof fn worth_of_one_style(
   beliefs: [Belief],
   slots: Slots,
   style: StyleIndex,
