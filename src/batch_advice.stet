@@ -5,7 +5,7 @@ import ./batch_guarantees { batching_never_gains, no_schedule_beats_batches }
 import ./batch_plan { SplitValue }
 import ./batches { Sizes, cut_into_batches }
 import ./belief { Beliefs }
-import ./expectation { best_worth, certainty }
+import ./expectation { best_worth, certainty, worth_if_next }
 import ./fraction { Fraction, numerators_subtract, order_by_equal_fraction }
 import ./guarantees { sticking_is_at_most, sticking_schedule }
 import ./ranking {
@@ -14,7 +14,9 @@ import ./ranking {
 }
 import ./split { Split }
 import ./symmetry { swap_shares }
-import ./tally { Slots, Tally }
+import ./tally { Slots, StyleIndex, Tally }
+
+part batch_advice_proof
 
 pub data BatchAdvice {
   batches: List<Slots>,
@@ -87,64 +89,13 @@ pub fn advise_in_batches(beliefs: Beliefs, slots: Slots, sizes: Sizes) -> BatchA
   batches = cut_into_batches(slots, sizes)
   ranking = rank_splits(beliefs, slots, batches)
   by_style = advice_by_style(beliefs, slots, batches, ranking, unbatched)
+  cost = unbatched.expected().sub(by_style.expected())
 
-  spec best = batched_worth(beliefs, slots, Tally {}, batches)
-  spec best_unbatched = best_worth(beliefs, slots, Tally {})
-  proof top_split_is_best(ranking, beliefs, slots, batches)
-  proof splits_are_within_slots(ranking, beliefs, slots, batches)
-  prove by_style.expected().numerator.value() == best
-    and by_style.expected().denominator.value() == whole
-  prove 0 <= best <= best_unbatched by { batching_never_gains(beliefs, slots, Tally {}, batches) }
-  proof numerators_subtract(unbatched.expected(), by_style.expected(), best_unbatched, best, whole)
-  prove unbatched.expected().is_at_least(by_style.expected())
-
-  prove by_style.expected().is_at_least(unbatched.taking_turns) by {
-    schedule = turns(beliefs.size, slots)
-    no_schedule_beats_batches(beliefs, slots, batches, schedule)
-  }
-
-  prove every style, value in unbatched.sticking { by_style.expected().is_at_least(value) } by {
-    no_schedule_beats_batches(beliefs, slots, batches, sticking_schedule(slots, style))
-    sticking_is_at_most(best, beliefs, slots, style)
-    order_by_equal_fraction(
-      by_style.expected(),
-      value,
-      slots * beliefs[style].successes,
-      beliefs[style].successes + beliefs[style].failures,
-    )
-  }
-
-  prove every a in 0..beliefs.size {
-    every b in 0..beliefs.size {
-      if beliefs[a] == beliefs[b] {
-        by_style.values_if_next[a].is_equal_to(by_style.values_if_next[b])
-          and can_swap(ranking, a, b)
-      }
-    }
-  } by {
-    twins_rank_alike(ranking, beliefs, slots, batches, a, b)
-    best_with_twin_is_no_worse(
-      ranking,
-      a,
-      b,
-      by_style.values_if_next[a],
-      by_style.values_if_next[b],
-    )
-  }
-
-  prove if every size in sizes { size == 1 } {
-    every style, value in by_style.values_if_next {
-      value.is_equal_to(unbatched.values_if_next[style])
-    }
-  } by {
-    prove every style, value in by_style.values_if_next {
-      value.is_equal_to(unbatched.values_if_next[style])
-    } by {
-      single_posts_keep_their_values(ranking, beliefs, slots, batches, style, value)
-    }
-  }
-
-  BatchAdvice { batches, ranking, by_style, cost: unbatched.expected().sub(by_style.expected()) }
+  proof top_split_is_in_range(by_style.expected(), unbatched, ranking, beliefs, slots, batches)
+  proof simple_ways_never_beat_batches(by_style.expected(), unbatched, beliefs, slots, batches)
+  proof twins_keep_equal_values(by_style.values_if_next, ranking, beliefs, slots, batches)
+  proof batches_of_one_keep_values(by_style.values_if_next, ranking, beliefs, slots, batches)
+  BatchAdvice { batches, ranking, by_style, cost }
 }
 
 // How many other splits are exactly as good as the top one.
@@ -173,22 +124,10 @@ fn advice_by_style(
 
   var values_if_next = List<Fraction>()
   for style in 0..beliefs.size {
-    prove any each in ranking { each.split.posts[style] > 0 } by {
-      alone = swap_shares(Split { posts: [u8(batches[0]), 0, 0] }, 0, style)
-      prove alone.fills(batches[0], beliefs.size) and alone.posts[style] > 0
-    }
-
+    proof some_split_has_style(ranking, beliefs, slots, batches, style)
     values_if_next.push(best_with(ranking, style))
   }
 
-  // The top split gives some style a post, so it's that style's best.
-  spec in_top = ranking[0].split.first_style()
-  prove ranking[0].split.posts[in_top] > 0 and in_top < beliefs.size
-  prove every each in ranking {
-    each.value.numerator.value() <= ranking[0].value.numerator.value()
-  }
-
-  prove is_best_with(values_if_next[in_top], ranking, in_top)
-  prove values_if_next[in_top].numerator.value() == ranking[0].value.numerator.value()
+  proof some_style_has_top_value(values_if_next, ranking, beliefs, slots, batches)
   Advice { ..unbatched, next: first_highest(values_if_next), values_if_next }
 }
