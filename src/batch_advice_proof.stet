@@ -36,10 +36,8 @@ proof fn some_style_has_top_value(
 
   // The top split gives some style a post, so it's that style's best.
   spec in_top = ranking[0].split.first_style()
-  prove ranking[0].split.posts[in_top] > 0 and in_top < beliefs.size
   prove every each in ranking { each.value.numerator.value() <= top }
   prove is_best_with(values[in_top], ranking, in_top)
-  prove values[in_top].numerator.value() == top
 }
 
 // The top split has the best worth in batches, which is from 0 to the best without them.
@@ -87,10 +85,11 @@ proof fn simple_ways_never_beat_batches(
 
   no_schedule_beats_batches(beliefs, slots, batches, turns(beliefs.size, slots))
   prove every style, value in unbatched.sticking { top.is_at_least(value) } by {
-    belief = beliefs[style]
     no_schedule_beats_batches(beliefs, slots, batches, sticking_schedule(slots, style))
     sticking_is_at_most(best, beliefs, slots, style)
-    order_by_equal_fraction(top, value, slots * belief.successes, belief.posts())
+
+    // That's about the style's rate times the slots, which is the value of sticking with it.
+    order_by_equal_fraction(top, value, slots * beliefs[style].successes, beliefs[style].posts())
   }
 }
 
@@ -108,9 +107,7 @@ proof fn twins_keep_equal_values(
     }
   } by {
     twins_rank_alike(ranking, beliefs, slots, batches, a, b)
-    twins_rank_alike(ranking, beliefs, slots, batches, b, a)
     best_with_twin_is_no_worse(ranking, a, b, values[a], values[b])
-    best_with_twin_is_no_worse(ranking, b, a, values[b], values[a])
   }
 }
 
