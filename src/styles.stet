@@ -48,14 +48,17 @@ pub fn combine(records: [Entry], beliefs: [Entry]) -> Styles uses nothing {
   claim if fails Problem.unprintable_name(at, flaw) { is_first_flaw(at, flaw, records) }
 
   names = check_names(records)
-  check_beliefs(beliefs, names)
+  starts = starting_beliefs(beliefs, names)
   if not (2 <= records.size <= 3) { fail Problem.wrong_style_count }
-  records.map(((name, successes, failures)) => {
-    Style { name, successes, failures, start: starting_belief(name, beliefs) }
+
+  keys = names.keys()
+  List.filled_by(records.size, at => {
+    (name, successes, failures) = records[at]
+    Style { name, successes, failures, start: starts.get(keys[at]) else open_mind }
   })
 }
 
-// Refuses the first name that's unprintable or repeated. Otherwise it returns the names' keys.
+// Refuses the first name that's unprintable or repeated. Otherwise it returns their keys, in order.
 fn check_names(records: [Entry]) -> Set<Text> {
   claim succeeds
     == (has_distinct_names(records) and every record in records { is_printable(record.0) })
@@ -74,36 +77,24 @@ fn check_names(records: [Entry]) -> Set<Text> {
   names
 }
 
-// Refuses the first belief that names no style, is repeated or has a zero.
-fn check_beliefs(beliefs: [Entry], names: Set<Text>) {
-  claim succeeds
-    == (has_distinct_names(beliefs) and every belief in beliefs {
-      belief.1 >= 1 and belief.2 >= 1 and names.has(unicode.name_key(belief.0))
-    })
+// Refuses the first belief that names no style, is repeated or has a zero. Otherwise it returns
+// each one under its name's key.
+fn starting_beliefs(beliefs: [Entry], names: Set<Text>) -> Map<Text, Belief> {
+  claim succeeds == are_clear(beliefs, names)
+  claim if succeeds { holds_beliefs(result, beliefs) }
 
-  var stated = Set<Text>()
+  var starts = Map<Text, Belief>()
   for at, (name, successes, failures) in beliefs {
-    invariant are_keys_of(stated, beliefs[..at]) and has_distinct_names(beliefs[..at])
-    invariant every belief in beliefs[..at] {
-      belief.1 >= 1 and belief.2 >= 1 and names.has(unicode.name_key(belief.0))
-    }
+    invariant are_clear(beliefs[..at], names) and holds_beliefs(starts, beliefs[..at])
 
     key = unicode.name_key(name)
     if not names.has(key) { fail Problem.unknown_style(name) }
-    if not stated.add(key) { fail Problem.repeated_belief(name) }
+    if starts.has(key) { fail Problem.repeated_belief(name) }
     if successes == 0 or failures == 0 { fail Problem.empty_belief(name) }
-  }
-}
-
-fn starting_belief(name: Str, beliefs: [Entry]) -> Belief {
-  proved require every belief in beliefs { belief.1 >= 1 and belief.2 >= 1 }
-
-  key = unicode.name_key(name)
-  for (named, successes, failures) in beliefs {
-    if unicode.name_key(named) == key { return Belief { successes, failures } }
+    starts[key] = Belief { successes, failures }
   }
 
-  open_mind
+  starts
 }
 
 fn flaw_in(name: Str) -> Flaw? {
@@ -147,10 +138,26 @@ spec fn is_first_flaw(at: Size, flaw: Flaw, records: [Entry]) -> Bool {
     and every record in records[..at] { is_printable(record.0) }
 }
 
-spec fn are_keys_of(keys: Set<Text>, entries: [Entry]) -> Bool {
-  (every entry in entries { keys.has(unicode.name_key(entry.0)) }) and every key in keys {
-    any entry in entries { unicode.name_key(entry.0) == key }
+spec fn are_keys_of(names: Set<Text>, records: [Entry]) -> Bool {
+  names.size == records.size
+    and every at, record in records { names.keys()[at] == unicode.name_key(record.0) }
+}
+
+spec fn are_clear(beliefs: [Entry], names: Set<Text>) -> Bool {
+  has_distinct_names(beliefs) and every belief in beliefs {
+    belief.1 >= 1 and belief.2 >= 1 and names.has(unicode.name_key(belief.0))
   }
+}
+
+spec fn holds_beliefs(starts: Map<Text, Belief>, beliefs: [Entry]) -> Bool {
+  (every key, _ in starts {
+    any belief in beliefs { unicode.name_key(belief.0) == key }
+  })
+    and every belief in beliefs {
+      starts.get(unicode.name_key(belief.0)) is some(start)
+        and start.successes == belief.1
+        and start.failures == belief.2
+    }
 }
 
 spec fn has_distinct_names(entries: [Entry]) -> Bool {
