@@ -23,8 +23,6 @@ None.
 ## Other rules
 - A count, real or imagined, is a whole number up to 4,294,967,295. Earlier results don't count against
   the thirty slots.
-- Above 30,000 posts in all, real and imagined, a warning on standard error says that it may be slow,
-  and the whole answer follows.
 - The sizes of `--batch` are written in digits alone. A wrong size is refused even if it wouldn't be
   used, and so is a second `--batch`.
 - With `--slots 0`, the report has the chances of being best and no advice, with or without a valid `--batch`.
@@ -32,8 +30,7 @@ None.
   certainty is shown as `<0.0001`, `<0.01%` or `>99.99%`. For expected successes, a certainty is a success
   in every slot, so just under 30 in 30 slots is `>29.9999`.
 - Names that differ only in case, or in spaces at their ends, are the same name. A name needs a
-  character that can be seen by itself, and can't have control characters. Names that only look alike
-  are different names.
+  character that can be seen by itself, and can't have control characters.
 - A refused name's message says whether it's the first, second or third `--style`. If nothing in the name
   can be seen, it says that it's blank. Otherwise it gives the first character that isn't allowed, as in
   `U+200E`, or the byte if that isn't UTF-8. Such a name in a fourth `--style` is refused as one too many.
